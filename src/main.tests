@@ -1,0 +1,72 @@
+// These tests run the real main on a simulated network and clock.
+import server/scenarios { checkpoint, send_sigterm, wait, write_bytes }
+import ./reference
+
+with scenarios
+
+fn with_server(scenario: fn()) {
+  scenarios.run(main, settings: ["--listen", "127.0.0.1:8090"], scenario)
+}
+
+// Sends text on the named connection, which stays open, and returns what arrives within a second.
+fn send(connection: Str, text: Str) -> Text {
+  write_bytes(connection, text, 1s).bytes().utf8_lossy()
+}
+
+fn receive(connection: Str) -> Text { send(connection, "") }
+
+fn connect(connection: Str) {
+  expect receive(connection) == "{reference.greeting}\nworkshop> "
+}
+
+test "each reply ends with a prompt, and quit hangs up" {
+  with_server(() => {
+    connect("ada")
+    expect send("ada", "  CATALOG \r\n") == "{reference.catalog_page()}\nworkshop> "
+    expect send("ada", "\n") == "workshop> "
+
+    reply = write_bytes("ada", "quit\nhelp\n", 1s)
+    expect reply.bytes() == "Goodbye.\n"
+    expect reply.is_closed()
+  })
+}
+
+test "a bad line is refused, and the connection stays open" {
+  with_server(() => {
+    connect("ada")
+    for (line, explanation) in [
+      ("warp 9", "there's no command called 'warp'. Try 'help'."),
+      ("help me", "write that as 'help'."),
+      ("\u{1b}[A", "use only plain letters, digits and spaces."),
+      ("fusée", "use only plain letters, digits and spaces."),
+    ] {
+      expect send("ada", "{line}\n") == "Refused: {explanation}\nworkshop> "
+    }
+
+    expect send("ada", "{" ".repeat(4_096)}\n") == "workshop> "
+    expect send("ada", "{" ".repeat(4_097)}\n")
+      == "Refused: a line can have 4,096 characters at most.\nworkshop> "
+    expect send("ada", "help\n") == "{reference.help_page()}\nworkshop> "
+  })
+}
+
+test "a designer may think for up to an hour" {
+  with_server(() => {
+    connect("ada")
+    wait(59m)
+    expect send("ada", "\n") == "workshop> "
+    wait(61m)
+    expect receive("ada") == "\nNothing was typed for an hour, so the server is hanging up.\n"
+  })
+}
+
+test "a shutdown doesn't wait for an idle designer" {
+  with_server(() => {
+    connect("ada")
+    since = checkpoint()
+    send_sigterm()
+    expect since.exit_codes() == [0]
+    expect checkpoint().at - since.at < 1000
+    expect receive("ada") == "\nThe server is shutting down.\n"
+  })
+}

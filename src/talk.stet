@@ -1,0 +1,55 @@
+// Handles one connection, which has a notebook of its own.
+import net
+import tasks
+import server/listener
+import ./notebook { Notebook }
+import ./protocol
+import ./reference
+import ./refusal { Refusal }
+
+const max_line_size = 4_096
+
+pub const options: listener.Options = listener.Options {
+  idle_timeout: 1h,  // A person is typing, and may stop to think.
+  shutdown_timeout: 4s,
+  files_per_connection: 0,
+  limits: tasks.Limits { cpu: :per_slice(10s), memory: 4 << 20 },
+}
+
+// A line that isn't a command leaves the connection open. A typo mustn't cost the designer her
+// ship, and a caller that speaks some other protocol can reach nothing but its own notebook.
+pub fn handle_connection(edit connection: listener.Connection) {
+  notebook = Notebook()
+  var reply: Text = "{reference.greeting}\n"
+  loop {
+    connection.send("{reply}{notebook.prompt()}")
+    connection.mark_idle()  // A shutdown doesn't wait for a connection that is between requests.
+    reply = {
+      match protocol.parse(read_line(edit connection)) {
+        none => ""
+        some(:quit) => return connection.send("{notebook.run(:quit)}\n")
+        some(command) => "{notebook.run(command)}\n"
+      }
+    } catch Refusal(refusal) {
+      "Refused: {refusal.explanation()}\n"
+    }
+  }
+}
+
+fn read_line(edit connection: listener.Connection) -> List<u8> {
+  connection.read_line(max_line_size) catch :too_long {
+    connection.skip_line()
+    fail Refusal.line_too_long(max_line_size)
+  }
+}
+
+// The listener calls this whenever a connection ends, unless handle_connection returned normally.
+pub fn send_goodbye(socket: net.Conn, reason: listener.EndReason) {
+  match reason {
+    :full => _ = Net.write(socket, "\nThe server is full. Try again later.\n")
+    :draining => _ = Net.write(socket, "\nThe server is shutting down.\n")
+    :idle =>
+      _ = Net.write(socket, "\nNothing was typed for an hour, so the server is hanging up.\n")
+    :too_long | :stopped(_) | :closed | :aborted => {}
+  }
+}

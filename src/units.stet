@@ -1,0 +1,7 @@
+// How quantities are written for the designer.
+
+pub fn kg(mass: Int) -> Text { "{mass.with_commas()} kg" }
+
+pub fn speed(meters_per_second: Int) -> Text { "{meters_per_second.with_commas()} m/s" }
+
+pub fn force(newtons: Int) -> Text { "{newtons.with_commas()} N" }
