@@ -1,14 +1,23 @@
 // Parses a line into a command.
+import ./catalog { Part }
 import ./refusal { Refusal }
 
 // The first word of each command, with what `help` says about it.
-pub table Verb | usage: Str | summary: Str {
-  catalog      | "catalog"  | "list the parts"
-  help         | "help"     | "list these commands"
-  quit         | "quit"     | "hang up"
+pub table Verb | usage: Str            | summary: Str {
+  add          | "add PART..."         | "stack parts on top of the ship, lowest first"
+  insert       | "insert SLOT PART..." | "slide parts in below the one in that slot"
+  remove       | "remove SLOT"         | "take a part out"
+  clear        | "clear"               | "start again with no parts"
+  show         | "show"                | "look at the ship"
+  catalog      | "catalog"             | "list the parts"
+  help         | "help"                | "list these commands"
+  quit         | "quit"                | "hang up"
 }
 
-pub type Command = catalog | help | quit
+pub type Command = change(Change) | show | catalog | help | quit
+
+// A change to the design.
+pub type Change = add(List<Part>) | insert(slot: Int, parts: List<Part>) | remove(slot: Int) | clear
 
 // Returns none for a blank line. Capitals and extra spaces don't matter.
 pub fn parse(line: [u8]) -> Command? {
@@ -19,9 +28,22 @@ pub fn parse(line: [u8]) -> Command? {
   first = try words.first()
   verb = Verb.from_name(first) else fail Refusal.unknown_command(first)
   match (verb, words[1..]) {
+    (:add, [_, ..]) => :change(:add(parse_parts(words[1..])))
+    (:insert, [slot, _, ..]) => :change(:insert(parse_number(slot, verb), parse_parts(words[2..])))
+    (:remove, [slot]) => :change(:remove(parse_number(slot, verb)))
+    (:clear, []) => :change(:clear)
+    (:show, []) => :show
     (:catalog, []) => :catalog
     (:help, []) => :help
     (:quit, []) => :quit
     else => fail Refusal.usage(verb.usage)
   }
+}
+
+fn parse_parts(names: [Str]) -> List<Part> {
+  names.map(name => Part.from_name(name) else fail Refusal.unknown_part(name))
+}
+
+fn parse_number(word: Str, verb: Verb) -> Int {
+  word.parse_digits(10) else fail Refusal.usage(verb.usage)
 }

@@ -5,6 +5,9 @@ pub type Refusal =
   | not_plain_text
   | unknown_command(word: Text)
   | usage(Text)
+  | unknown_part(word: Text)
+  | no_such_slot(Int)
+  | too_many_parts(max_parts: Int)
 
 pub fn Refusal.explanation(self) -> Text {
   match self {
@@ -12,5 +15,8 @@ pub fn Refusal.explanation(self) -> Text {
     :not_plain_text => "use only plain letters, digits and spaces."
     :unknown_command(word) => "there's no command called '{word}'. Try 'help'."
     :usage(usage) => "write that as '{usage}'."
+    :unknown_part(word) => "there's no part called '{word}'. Try 'catalog'."
+    :no_such_slot(slot) => "the ship has no slot {slot}. Try 'show'."
+    :too_many_parts(max_parts) => "a ship can have {max_parts} parts at most."
   }
 }

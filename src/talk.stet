@@ -19,7 +19,7 @@ pub const options: listener.Options = listener.Options {
 // A line that isn't a command leaves the connection open. A typo mustn't cost the designer her
 // ship, and a caller that speaks some other protocol can reach nothing but its own notebook.
 pub fn handle_connection(edit connection: listener.Connection) {
-  notebook = Notebook()
+  var notebook = Notebook()
   var reply: Text = "{reference.greeting}\n"
   loop {
     connection.send("{reply}{notebook.prompt()}")
