@@ -2,9 +2,11 @@
 import unicode
 import ./catalog { Part }
 import ./design { Design }
-import ./units { kg }
+import ./physics
+import ./stage { Stage }
+import ./units { force, kg, speed }
 
-// A picture of the ship, with each part's slot beside it.
+// A picture of the ship, with each part's slot beside it, and then what each stage can do.
 pub fn page(design: Design) -> Text {
   recipe = design.recipe() else return summary(design)
   var rows = List<List<Text>>()
@@ -13,7 +15,7 @@ pub fn page(design: Design) -> Text {
   }
 
   drawing = unicode.format_table(rows, [:right, :left, :left, :right])
-  "{drawing}\n{summary(design)}\nTo build it again: {recipe}"
+  "{drawing}\n{stage_table(stage.split(design.parts))}\n{summary(design)}\nTo build it again: {recipe}"
 }
 
 // The line that follows each edit.
@@ -22,7 +24,27 @@ pub fn summary(design: Design) -> Text {
     return "The workshop is empty. Stack from the ground up, as in 'add heron barrel pod'."
   }
 
-  "{design.parts.size.with_noun("part")}, {kg(design.mass())}."
+  stages = stage.split(design.parts).size.with_noun("stage")
+  "{design.parts.size.with_noun("part")} in {stages}, {kg(design.mass())}."
+}
+
+// Each stage's speed change supposes that it carries all the stages above it, and none below.
+fn stage_table(stages: [Stage]) -> Text {
+  var rows: List<List<Text>> = [["stage", "mass to push", "fuel", "thrust", "speed change"]]
+  var mass = 0
+  for index, stage in reverse stages {
+    mass += stage.mass()
+    ability = stage_ability(stage, mass)
+    rows.push(["{index + 1}", kg(mass), kg(stage.fuel), force(stage.thrust()), ability])
+  }
+
+  unicode.format_table(rows, [:right, :right, :right, :right, :right])
+}
+
+fn stage_ability(stage: Stage, mass: Int) -> Text {
+  exhaust_speed = stage.exhaust_speed() else return "no engine"
+  if stage.fuel == 0 { return "no fuel" }
+  speed(physics.speed_change(exhaust_speed, mass, stage.fuel))
 }
 
 table picture(part: Part) -> Str {

@@ -2,16 +2,29 @@ import ./transcript { notebook_after, say }
 
 test "parts are stacked from the ground up, and drawn from the top down" {
   var notebook = Notebook()
-  expect say(edit notebook, "add heron barrel") == "2 parts, 14,800 kg."
-  expect say(edit notebook, "Add POD") == "3 parts, 15,700 kg."
+  expect say(edit notebook, "add heron barrel") == "2 parts in 1 stage, 14,800 kg."
+  expect say(edit notebook, "Add POD") == "3 parts in 1 stage, 15,700 kg."
   expect say(edit notebook, "show") == """
     3      /o\\      pod        900 kg
     2    |:::::|    barrel  13,000 kg
     1     /^^^\\     heron    1,800 kg
 
-    3 parts, 15,700 kg.
+    stage  mass to push       fuel     thrust  speed change
+        1     15,700 kg  12,000 kg  600,000 N     6,070 m/s
+
+    3 parts in 1 stage, 15,700 kg.
     To build it again: add heron barrel pod
     """
+}
+
+test "each stage carries those above it, and needs both an engine and a tank of its own" {
+  var notebook = notebook_after(["add condor separator finch drum separator flask pod"])
+  expect say(edit notebook, "show").contains("""
+    stage  mass to push      fuel       thrust  speed change
+        3      1,500 kg    540 kg          0 N     no engine
+        2      4,850 kg  2,750 kg     90,000 N     2,678 m/s
+        1      8,450 kg      0 kg  2,400,000 N       no fuel
+    """)
 }
 
 test "parts are inserted and removed by slot" {

@@ -1,0 +1,22 @@
+fn parts_of_stages(parts: [Part]) -> List<List<Part>> { split(parts).map(stage => stage.parts) }
+
+test "a separator belongs to the stage below it" {
+  expect parts_of_stages([]).is_empty()
+  expect parts_of_stages([:heron, :drum, :separator, :pod]) == [[:heron, :drum, :separator], [:pod]]
+  expect parts_of_stages([:pod, :separator]) == [[:pod, :separator]]
+  expect parts_of_stages([:separator, :separator, :pod]) == [[:separator], [:separator], [:pod]]
+}
+
+test "a stage has only the fuel on its own side of a separator" {
+  stages = split([:heron, :separator, :drum, :flask, :separator, :barrel, :wren])
+  expect stages.map(stage => stage.fuel) == [0, 3_290, 12_000]
+  expect stages.map(stage => stage.thrust()) == [600_000, 0, 16_000]
+}
+
+test "mixed engines count by the fuel that each one uses" {
+  expect split([:drum])[0].exhaust_speed() is none
+  expect split([:wren, :wren, :wren])[0].exhaust_speed() == 3_100
+
+  // 2,425,000 N uses 800 + 3.125 kg a second, so the frugal moth hardly helps.
+  expect split([:condor, :moth])[0].exhaust_speed() == 3_019
+}
