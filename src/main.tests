@@ -70,3 +70,21 @@ test "a shutdown doesn't wait for an idle designer" {
     expect receive("ada") == "\nThe server is shutting down.\n"
   })
 }
+
+test "designers who type at the same time each have a notebook of their own" {
+  with_server(() => {
+    cabins = ["pod", "capsule", "habitat"]
+    replies = simulate(only: [], () => tasks.map(cabins, cabin => {
+      connect(cabin)
+      send(cabin, "add {cabin}\nmission pip\n")
+    }))
+
+    for index, mass in ["900", "4,000", "12,000"] {
+      expect replies[index].starts_with("1 part in 1 stage, {mass} kg.\nworkshop> Mission to Pip.")
+      expect replies[index].ends_with("\nmission> ")
+    }
+
+    connect("newcomer")
+    expect send("newcomer", "show\n").starts_with("The workshop is empty.")
+  })
+}

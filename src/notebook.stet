@@ -1,30 +1,45 @@
 // One designer's notebook, which carries out her commands. Nothing here waits.
 import ./blueprint
 import ./design { Design }
-import ./protocol { Command, Change }
+import ./mission { Mission }
+import ./protocol { Change, Command }
 import ./reference
+import ./refusal { Refusal }
+import ./route { Moon }
+import ./status
 
-pub type Notebook { design: Design }
+// It's in mission mode while it has a mission, and otherwise in workshop mode.
+pub type Notebook { design: Design, mission: Mission? = none }
 
 pub fn Notebook.new() -> Notebook { Notebook { design: Design() } }
 
 // Every reply ends with this, so it also tells a program that the reply is complete.
-pub fn Notebook.prompt(self) -> Str { "workshop> " }
+pub fn Notebook.prompt(self) -> Str {
+  if @mission is none { "workshop> " } else { "mission> " }
+}
 
 // Returns the reply.
 pub fn Notebook.run(edit self, command: Command) -> Text {
+  // A command that's refused changes nothing.
   claim if fails { self == old self }
+
+  // Nothing that's typed during a mission changes the design.
+  claim if old @mission is not none { @design == old @design }
 
   match command {
     :change(change) => @change_design(change)
-    :show => blueprint.page(@design)
+    :start_mission(moon) => @start_mission(moon)
+    :workshop => @end_mission()
+    :show => if @mission is some(mission) { status.page(mission) } else { blueprint.page(@design) }
     :catalog => reference.catalog_page()
+    :moons => reference.moons_page()
     :help => reference.help_page()
     :quit => "Goodbye."
   }
 }
 
 fn Notebook.change_design(edit self, change: Change) -> Text {
+  if @mission is not none { fail Refusal.in_mission }
   match change {
     :add(parts) => @design.add_on_top(parts)
     :insert(slot, parts) => @design.insert(slot, parts)
@@ -33,4 +48,17 @@ fn Notebook.change_design(edit self, change: Change) -> Text {
   }
 
   blueprint.summary(@design)
+}
+
+fn Notebook.start_mission(edit self, moon: Moon) -> Text {
+  if @mission is not none { fail Refusal.in_mission }
+  mission = Mission(@design, moon)
+  @mission = mission
+  status.briefing(mission)
+}
+
+fn Notebook.end_mission(edit self) -> Text {
+  if @mission is none { fail Refusal.in_workshop }
+  @mission = none
+  "Back in the workshop, with the ship as you designed it.\n{blueprint.summary(@design)}"
 }

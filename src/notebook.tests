@@ -60,3 +60,50 @@ test "a ship's recipe builds the same ship" (design: Design) {
   recipe = design.recipe() else return
   expect notebook_after([recipe]).design == design
 }
+
+test "the design can't change during a mission, and can again after it" {
+  var notebook = notebook_after(["add heron barrel pod"])
+  expect say(edit notebook, "mission luma")
+    .starts_with("Mission to Luma. The round trip takes 18,050 m/s.")
+  expect notebook.prompt() == "mission> "
+
+  before = copy notebook
+  for line in ["add drum", "insert 1 drum", "remove 1", "clear", "mission pip"] {
+    expect say(edit notebook, line)
+      == "Refused: you can't do that during a mission. Type 'workshop' to end it."
+    expect notebook == before
+  }
+
+  expect say(edit notebook, "workshop").starts_with("Back in the workshop")
+  expect notebook.prompt() == "workshop> "
+  expect say(edit notebook, "add drum") == "4 parts in 1 stage, 18,700 kg."
+}
+
+test "a mission needs a moon and a cabin" {
+  var notebook = notebook_after(["add heron barrel"])
+  for (line, explanation) in [
+    ("mission", "write that as 'mission MOON'."),
+    ("mission mars", "there's no moon called 'mars'. Try 'moons'."),
+    ("mission pip", "the crew needs a cabin on the ship that you fly."),
+    ("workshop", "you're in the workshop. Type 'mission MOON' to fly."),
+  ] {
+    expect say(edit notebook, line) == "Refused: {explanation}"
+  }
+}
+
+test "the moons are listed with what each leg costs" {
+  var notebook = Notebook()
+  expect say(edit notebook, "moons").lines() == [
+    "                           Pip        Luma        Gorm",
+    "gravity             0.40 m/s^2  1.62 m/s^2  3.70 m/s^2",
+    "liftoff from home    9,400 m/s   9,400 m/s   9,400 m/s",
+    "transfer there       3,400 m/s   3,950 m/s   4,800 m/s",
+    "landing there          450 m/s   1,900 m/s   3,700 m/s",
+    "liftoff from there     450 m/s   1,850 m/s   3,600 m/s",
+    "transfer home          400 m/s     850 m/s   1,500 m/s",
+    "landing at home        100 m/s     100 m/s     100 m/s",
+    "round trip          14,200 m/s  18,050 m/s  23,100 m/s",
+    "",
+    "Gravity at home is 9.81 m/s^2.",
+  ]
+}

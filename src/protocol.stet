@@ -1,6 +1,7 @@
 // Parses a line into a command.
 import ./catalog { Part }
 import ./refusal { Refusal }
+import ./route { Moon }
 
 // The first word of each command, with what `help` says about it.
 pub table Verb | usage: Str            | summary: Str {
@@ -8,13 +9,24 @@ pub table Verb | usage: Str            | summary: Str {
   insert       | "insert SLOT PART..." | "slide parts in below the one in that slot"
   remove       | "remove SLOT"         | "take a part out"
   clear        | "clear"               | "start again with no parts"
+  mission      | "mission MOON"        | "take the ship to the launch pad"
+  workshop     | "workshop"            | "end the mission, and go back to the design"
   show         | "show"                | "look at the ship"
   catalog      | "catalog"             | "list the parts"
+  moons        | "moons"               | "list the moons, and what each trip takes"
   help         | "help"                | "list these commands"
   quit         | "quit"                | "hang up"
 }
 
-pub type Command = change(Change) | show | catalog | help | quit
+pub type Command =
+  | change(Change)
+  | start_mission(Moon)
+  | workshop
+  | show
+  | catalog
+  | moons
+  | help
+  | quit
 
 // A change to the design.
 pub type Change = add(List<Part>) | insert(slot: Int, parts: List<Part>) | remove(slot: Int) | clear
@@ -32,8 +44,11 @@ pub fn parse(line: [u8]) -> Command? {
     (:insert, [slot, _, ..]) => :change(:insert(parse_number(slot, verb), parse_parts(words[2..])))
     (:remove, [slot]) => :change(:remove(parse_number(slot, verb)))
     (:clear, []) => :change(:clear)
+    (:mission, [name]) => :start_mission(Moon.from_name(name) else fail Refusal.unknown_moon(name))
+    (:workshop, []) => :workshop
     (:show, []) => :show
     (:catalog, []) => :catalog
+    (:moons, []) => :moons
     (:help, []) => :help
     (:quit, []) => :quit
     else => fail Refusal.usage(verb.usage)

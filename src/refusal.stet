@@ -8,6 +8,10 @@ pub type Refusal =
   | unknown_part(word: Text)
   | no_such_slot(Int)
   | too_many_parts(max_parts: Int)
+  | unknown_moon(word: Text)
+  | no_cabin
+  | in_mission
+  | in_workshop
 
 pub fn Refusal.explanation(self) -> Text {
   match self {
@@ -18,5 +22,9 @@ pub fn Refusal.explanation(self) -> Text {
     :unknown_part(word) => "there's no part called '{word}'. Try 'catalog'."
     :no_such_slot(slot) => "the ship has no slot {slot}. Try 'show'."
     :too_many_parts(max_parts) => "a ship can have {max_parts} parts at most."
+    :unknown_moon(word) => "there's no moon called '{word}'. Try 'moons'."
+    :no_cabin => "the crew needs a cabin on the ship that you fly."
+    :in_mission => "you can't do that during a mission. Type 'workshop' to end it."
+    :in_workshop => "you're in the workshop. Type 'mission MOON' to fly."
   }
 }
