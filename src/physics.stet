@@ -8,3 +8,43 @@ pub fn speed_change(exhaust_speed: Int, mass: Int, fuel: Int) -> Size {
   mass_ratio = F64(mass) / F64(mass - fuel)
   (F64(exhaust_speed) * mass_ratio.ln()).floor().to_int(0) else panic("the ratio is at least 1")
 }
+
+pub data Outcome { fuel_used: Int, speed_change: Int }
+
+// Burns the least fuel that gives the speed change that's wanted, or all of it if that isn't
+// enough.
+pub fn burn(exhaust_speed: Int, mass: Int, fuel: Int, wanted: Int) -> Outcome {
+  require exhaust_speed > 0 and 0 < fuel < mass and wanted > 0
+  claim 0 < result.fuel_used <= fuel
+  claim result.speed_change == min(wanted, speed_change(exhaust_speed, mass, result.fuel_used))
+  claim if result.speed_change < wanted { result.fuel_used == fuel }
+
+  // A kilogram less wouldn't have been enough.
+  claim result.fuel_used == 1
+    or result.speed_change < wanted
+    or speed_change(exhaust_speed, mass, result.fuel_used - 1) < wanted
+
+  available = speed_change(exhaust_speed, mass, fuel)
+  if available < wanted { return Outcome { fuel_used: fuel, speed_change: available } }
+
+  // Solving the equation for the fuel would round differently, and could ask for a kilogram more
+  // than a tank that's just big enough holds. A search can't disagree with `speed_change`.
+  var too_little = 0, enough = fuel
+  while enough - too_little > 1 {
+    invariant 0 <= too_little < enough <= fuel
+    invariant speed_change(exhaust_speed, mass, enough) >= wanted
+    invariant too_little == 0 or speed_change(exhaust_speed, mass, too_little) < wanted
+
+    middle = too_little + (enough - too_little) / 2
+    if speed_change(exhaust_speed, mass, middle) >= wanted {
+      enough = middle
+    } else {
+      too_little = middle
+    }
+  }
+
+  Outcome { fuel_used: enough, speed_change: wanted }
+}
+
+// The weight of `mass` in newtons, rounded down. Gravity is in centimeters per second squared.
+pub fn weight(mass: Int, gravity: Int) -> Int { mass * gravity / 100 }
