@@ -2,7 +2,7 @@
 import ./blueprint
 import ./design { Design }
 import ./mission { Mission }
-import ./protocol { Change, Command }
+import ./protocol { Action, Change, Command }
 import ./reference
 import ./refusal { Refusal }
 import ./route { Moon }
@@ -29,6 +29,7 @@ pub fn Notebook.run(edit self, command: Command) -> Text {
   match command {
     :change(change) => @change_design(change)
     :start_mission(moon) => @start_mission(moon)
+    :act(action) => @act(action)
     :workshop => @end_mission()
     :show => if @mission is some(mission) { status.page(mission) } else { blueprint.page(@design) }
     :catalog => reference.catalog_page()
@@ -55,6 +56,20 @@ fn Notebook.start_mission(edit self, moon: Moon) -> Text {
   mission = Mission(@design, moon)
   @mission = mission
   status.briefing(mission)
+}
+
+fn Notebook.act(edit self, action: Action) -> Text {
+  edit mission = @mission else fail Refusal.in_workshop
+  match action {
+    :fly(maneuver) => {
+      burn = mission.fly(maneuver)
+      status.after_burn(mission, burn)
+    }
+    :fly_next => {
+      burn = mission.fly_next()
+      status.after_burn(mission, burn)
+    }
+  }
 }
 
 fn Notebook.end_mission(edit self) -> Text {

@@ -107,3 +107,22 @@ test "the moons are listed with what each leg costs" {
     "Gravity at home is 9.81 m/s^2.",
   ]
 }
+
+test "a burn says what it took, what it gave and what's left to do" {
+  var notebook = notebook_after(["add heron silo silo pod"])
+  expect say(edit notebook, "liftoff")
+    == "Refused: you're in the workshop. Type 'mission MOON' to fly."
+  _ = say(edit notebook, "mission pip")
+  expect say(edit notebook, "liftoff")
+    == "Refused: stage 1's thrust of 600,000 N doesn't exceed the ship's weight of 1,203,687 N."
+
+  notebook = notebook_after(["add heron heron silo pod", "mission pip"])
+  expect say(edit notebook, "liftoff").lines() == [
+    "Stage 1 burned 56,000 kg for 8,511 m/s, and is dry.",
+    "The liftoff from home has 889 m/s to go.",
+  ]
+  expect say(edit notebook, "land")
+    == "Refused: the liftoff from home isn't finished. Type 'burn' to carry on."
+  expect say(edit notebook, "burn")
+    == "Refused: stage 1 has no fuel, and can't draw any across a separator."
+}

@@ -1,7 +1,7 @@
 // Parses a line into a command.
 import ./catalog { Part }
 import ./refusal { Refusal }
-import ./route { Moon }
+import ./route { Maneuver, Moon }
 
 // The first word of each command, with what `help` says about it.
 pub table Verb | usage: Str            | summary: Str {
@@ -10,6 +10,10 @@ pub table Verb | usage: Str            | summary: Str {
   remove       | "remove SLOT"         | "take a part out"
   clear        | "clear"               | "start again with no parts"
   mission      | "mission MOON"        | "take the ship to the launch pad"
+  liftoff      | "liftoff"             | "climb from the ground to orbit"
+  transfer     | "transfer"            | "cross from one world's orbit to the other's"
+  land         | "land"                | "come down from orbit"
+  burn         | "burn"                | "carry on with a maneuver, or start the trip's next one"
   workshop     | "workshop"            | "end the mission, and go back to the design"
   show         | "show"                | "look at the ship"
   catalog      | "catalog"             | "list the parts"
@@ -21,6 +25,7 @@ pub table Verb | usage: Str            | summary: Str {
 pub type Command =
   | change(Change)
   | start_mission(Moon)
+  | act(Action)
   | workshop
   | show
   | catalog
@@ -30,6 +35,9 @@ pub type Command =
 
 // A change to the design.
 pub type Change = add(List<Part>) | insert(slot: Int, parts: List<Part>) | remove(slot: Int) | clear
+
+// Something that's done in a mission.
+pub type Action = fly(Maneuver) | fly_next
 
 // Returns none for a blank line. Capitals and extra spaces don't matter.
 pub fn parse(line: [u8]) -> Command? {
@@ -45,6 +53,10 @@ pub fn parse(line: [u8]) -> Command? {
     (:remove, [slot]) => :change(:remove(parse_number(slot, verb)))
     (:clear, []) => :change(:clear)
     (:mission, [name]) => :start_mission(Moon.from_name(name) else fail Refusal.unknown_moon(name))
+    (:liftoff, []) => :act(:fly(:liftoff))
+    (:transfer, []) => :act(:fly(:transfer))
+    (:land, []) => :act(:fly(:land))
+    (:burn, []) => :act(:fly_next)
     (:workshop, []) => :workshop
     (:show, []) => :show
     (:catalog, []) => :catalog

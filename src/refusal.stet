@@ -1,4 +1,5 @@
 // Why a command was refused, and how that's put to the designer.
+import ./units { force }
 
 pub type Refusal =
   | line_too_long(max_bytes: Int)
@@ -12,6 +13,12 @@ pub type Refusal =
   | no_cabin
   | in_mission
   | in_workshop
+  | mission_over
+  | wrong_place(maneuver: Text, place: Text)
+  | unfinished(leg: Text)
+  | no_engine(stage_number: Int)
+  | no_fuel(stage_number: Int)
+  | too_heavy(stage_number: Int, thrust: Int, weight: Int)
 
 pub fn Refusal.explanation(self) -> Text {
   match self {
@@ -26,5 +33,11 @@ pub fn Refusal.explanation(self) -> Text {
     :no_cabin => "the crew needs a cabin on the ship that you fly."
     :in_mission => "you can't do that during a mission. Type 'workshop' to end it."
     :in_workshop => "you're in the workshop. Type 'mission MOON' to fly."
+    :mission_over => "the crew is home, so this mission is over."
+    :wrong_place(maneuver, place) => "'{maneuver}' makes no sense while the ship is {place}."
+    :unfinished(leg) => "the {leg} isn't finished. Type 'burn' to carry on."
+    :no_engine(number) => "stage {number} has no engine."
+    :no_fuel(number) => "stage {number} has no fuel, and can't draw any across a separator."
+    :too_heavy(number, thrust, weight) => "stage {number}'s thrust of {force(thrust)} doesn't exceed the ship's weight of {force(weight)}."
   }
 }

@@ -1,4 +1,5 @@
 // The made-up worlds, and the legs of a trip from home to a moon and back.
+import ./refusal { Refusal }
 
 // Gravity is in centimeters per second squared, so that thrust and weight compare exactly.
 pub const home_gravity = 981
@@ -41,6 +42,18 @@ pub fn Leg.cost(self, moon: Moon) -> Int {
 
 pub fn Moon.round_trip_cost(self) -> Int { Leg.all.sum(leg => leg.cost(self)) }
 
+// The gravity that a stage's thrust has to beat if it's lit with `to_go` m/s of the leg left. It's
+// none once the ship is fast enough not to fall, and at home, where parachutes do the landing.
+pub fn Leg.gravity_to_overcome(self, moon: Moon, to_go: Int) -> Int? {
+  is_in_first_third = 3 * to_go > 2 * @cost(moon)
+  match self {
+    :launch if is_in_first_third => home_gravity
+    :ascent if is_in_first_third => moon.gravity
+    :descent => moon.gravity
+    :launch | :ascent | :outbound | :inbound | :reentry => none
+  }
+}
+
 pub fn Leg.title(self, moon: Moon) -> Text {
   match self {
     :launch => "liftoff from home"
@@ -59,4 +72,45 @@ pub fn Place.phrase(self, moon: Moon) -> Text {
     :moon_orbit => "in orbit around {moon.title}"
     :moon => "on {moon.title}"
   }
+}
+
+// ## How far a ship has got
+
+pub type ToGo = Int where it > 0  // In m/s.
+
+pub type Position = on_pad | underway(leg: Leg, to_go: ToGo) | after(Leg)
+
+// It's none in the middle of a maneuver.
+pub fn Position.place(self) -> Place? {
+  match self {
+    :on_pad => :home
+    :underway(_, _) => none
+    :after(leg) => leg.to
+  }
+}
+
+// The leg that a round trip goes on with, and what's left of it. It's none once the ship is home.
+pub fn Position.next_leg(self, moon: Moon) -> (Leg, ToGo)? {
+  next: Leg = match self {
+    :on_pad => :launch
+    :underway(leg, to_go) => return (leg, to_go)
+    :after(leg) => try Leg.all.get(Int(leg) + 1)
+  }
+
+  (next, next.cost(moon))
+}
+
+// The leg that a maneuver would fly from here, and what's left of it.
+pub fn Position.leg_for(self, maneuver: Maneuver, moon: Moon) -> (Leg, ToGo) {
+  place: Place = match self {
+    :underway(leg, to_go) if leg.maneuver == maneuver => return (leg, to_go)
+    :underway(leg, _) => fail Refusal.unfinished(leg.title(moon))
+    :after(:reentry) => fail Refusal.mission_over
+    :after(leg) => leg.to
+    :on_pad => :home
+  }
+
+  next = Leg.all.first_where(leg => leg.from == place and leg.maneuver == maneuver)
+    else fail Refusal.wrong_place(maneuver.name, place.phrase(moon))
+  (next, next.cost(moon))
 }

@@ -61,3 +61,9 @@ pub fn Stage.exhaust_speed(self) -> Int? {
   flow = engines.sum(engine => F64(engine.thrust) / F64(engine.exhaust_speed))
   (F64(@thrust()) / flow).round().to_int(1) else panic("it lies between the engines' own speeds")
 }
+
+pub fn Stage.draw_fuel(edit self, amount: Int) {
+  require 0 <= amount <= @fuel
+
+  @fuel -= amount
+}
