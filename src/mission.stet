@@ -24,6 +24,8 @@ pub type Mission {
     stage.fuel + @burns.sum(burn => if burn.stage == index { burn.fuel_used } else { 0 })
       == stage.parts.sum(part => part.fuel)
   }
+  // **Crew.** The ship that's flown always has a cabin.
+  claim @stages.any(stage => stage.is_attached() and stage.has_cabin())
 
 pub fn Mission.new(design: Design, moon: Moon) -> Mission {
   claim succeeds == design.parts.any(part => part.kind is :cabin)
@@ -34,18 +36,44 @@ pub fn Mission.new(design: Design, moon: Moon) -> Mission {
   Mission { moon, launch_mass: design.mass(), stages: stage.split(design.parts) }
 }
 
-pub fn Mission.attached_mass(self) -> Int { @stages.sum(stage => stage.mass()) }
+pub data MassBudget { attached: Int, dropped: Int, burned: Int }
 
-pub fn Mission.burned_mass(self) -> Int { @burns.sum(burn => burn.fuel_used) }
+pub fn Mission.mass_budget(self) -> MassBudget {
+  claim result.attached + result.dropped + result.burned == @launch_mass
+  claim result.attached == @exact_attached_mass()
+
+  var attached = 0, dropped = 0
+  for index, stage in @stages {
+    invariant attached + dropped == @stages[..index].sum(each_stage => each_stage.exact_mass())
+
+    match stage.whereabouts {
+      :attached => attached += stage.mass()
+      :dropped => dropped += stage.mass()
+    }
+  }
+
+  MassBudget { attached, dropped, burned: @burns.sum(burn => burn.fuel_used) }
+}
+
+spec fn Mission.exact_attached_mass(self) -> Int {
+  @stages.sum(stage => if stage.whereabouts is :attached { stage.exact_mass() } else { 0 })
+}
+
+// The index of the only stage whose engines are clear to fire.
+pub fn Mission.lowest_stage(self) -> Size {
+  @stages.find_where(stage => stage.is_attached()) else panic("the crew's stage is attached")
+}
+
+// ## Maneuvers
 
 // Starts a maneuver, or carries on with it. If the stage runs dry first, it's left unfinished.
 pub fn Mission.fly(edit self, maneuver: Maneuver) -> Burn {
   claim if fails { self == old self }
 
   (leg, to_go) = @position.leg_for(maneuver, @moon)
-  index = 0
+  index = @lowest_stage()
   stage = @stages[index]
-  mass = @attached_mass()
+  mass = @mass_budget().attached
   exhaust_speed = stage.exhaust_speed() else fail Refusal.no_engine(index + 1)
   if stage.fuel == 0 { fail Refusal.no_fuel(index + 1) }
   if leg.gravity_to_overcome(@moon, to_go) is some(gravity) {
@@ -65,4 +93,20 @@ pub fn Mission.fly(edit self, maneuver: Maneuver) -> Burn {
 pub fn Mission.fly_next(edit self) -> Burn {
   (leg, _) = @position.next_leg(@moon) else fail Refusal.mission_over
   @fly(leg.maneuver)
+}
+
+// ## Staging
+
+// Lets go of the lowest stage for good, with any fuel that's left in it, and returns its index.
+pub fn Mission.drop(edit self) -> Size {
+  claim if fails { self == old self }
+
+  index = @lowest_stage()
+  if not carries_cabin(@stages[index + 1..]) { fail Refusal.no_cabin }
+  @stages[index].whereabouts = :dropped
+  index
+}
+
+fn carries_cabin(stages: [Stage]) -> Bool {
+  stages.any(stage => stage.is_attached() and stage.has_cabin())
 }

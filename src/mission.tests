@@ -16,7 +16,7 @@ test "a stage that runs dry leaves its maneuver unfinished" {
   expect mission.position == :underway(:launch, 3_330)
   expect mission.fly(:liftoff) fails :no_fuel(1)
   expect mission.fly(:transfer) fails :unfinished("liftoff from home")
-  expect (mission.attached_mass(), mission.burned_mass()) == (3_700, 12_000)
+  expect mission.mass_budget() == MassBudget { attached: 3_700, dropped: 0, burned: 12_000 }
 }
 
 test "a maneuver has to suit the place" {
@@ -90,4 +90,19 @@ test "a weak engine can't start a climb or land on a moon, but can do the rest" 
       expect mission.fly_next() fails :too_heavy(_, _, _)
     }
   }
+}
+
+test "the next stage finishes a maneuver, without the weight of the one that was dropped" {
+  var mission = mission_with([:heron, :barrel, :separator, :finch, :drum, :pod])
+  expect mission.fly(:liftoff).speed_change == 4174
+  expect mission.drop() == 0
+  expect mission.fly(:liftoff)
+    == Burn { leg: :launch, stage: 1, fuel_used: 2_750, speed_change: 3_477 }
+  expect mission.mass_budget() == MassBudget { attached: 1_400, dropped: 2_900, burned: 14_750 }
+}
+
+test "the last cabin can't be dropped" {
+  var mission = mission_with([:pod, :separator, :capsule, :separator, :drum])
+  expect mission.drop() == 0
+  expect mission.drop() fails :no_cabin
 }

@@ -69,6 +69,10 @@ fn Notebook.act(edit self, action: Action) -> Text {
       burn = mission.fly_next()
       status.after_burn(mission, burn)
     }
+    :drop => {
+      index = mission.drop()
+      status.after_drop(mission, index)
+    }
   }
 }
 

@@ -126,3 +126,17 @@ test "a burn says what it took, what it gave and what's left to do" {
   expect say(edit notebook, "burn")
     == "Refused: stage 1 has no fuel, and can't draw any across a separator."
 }
+
+test "a dropped stage takes its fuel with it" {
+  var notebook = notebook_after(["add wren flask separator finch drum pod", "mission pip"])
+  expect say(edit notebook, "drop")
+    == "Dropped stage 1, with 540 kg of fuel still in it. The ship is now 4,150 kg, with stage 2 lowest."
+  expect say(edit notebook, "show").lines() == [
+    "stage      mass  fuel left  where",
+    "    2  4,150 kg   2,750 kg  attached",
+    "    1    760 kg     540 kg  dropped",
+    "",
+    "4,150 attached + 760 dropped + 0 burned = 4,910 kg",
+    "The ship is on the ground at home. Next is the liftoff from home, 9,400 m/s.",
+  ]
+}

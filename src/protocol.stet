@@ -14,6 +14,7 @@ pub table Verb | usage: Str            | summary: Str {
   transfer     | "transfer"            | "cross from one world's orbit to the other's"
   land         | "land"                | "come down from orbit"
   burn         | "burn"                | "carry on with a maneuver, or start the trip's next one"
+  drop         | "drop"                | "let go of the lowest stage"
   workshop     | "workshop"            | "end the mission, and go back to the design"
   show         | "show"                | "look at the ship"
   catalog      | "catalog"             | "list the parts"
@@ -37,7 +38,7 @@ pub type Command =
 pub type Change = add(List<Part>) | insert(slot: Int, parts: List<Part>) | remove(slot: Int) | clear
 
 // Something that's done in a mission.
-pub type Action = fly(Maneuver) | fly_next
+pub type Action = fly(Maneuver) | fly_next | drop
 
 // Returns none for a blank line. Capitals and extra spaces don't matter.
 pub fn parse(line: [u8]) -> Command? {
@@ -57,6 +58,7 @@ pub fn parse(line: [u8]) -> Command? {
     (:transfer, []) => :act(:fly(:transfer))
     (:land, []) => :act(:fly(:land))
     (:burn, []) => :act(:fly_next)
+    (:drop, []) => :act(:drop)
     (:workshop, []) => :workshop
     (:show, []) => :show
     (:catalog, []) => :catalog

@@ -1,7 +1,13 @@
 // A stage is the parts between two separators. Its engines burn together, and share its tanks.
 import ./catalog { Part }
 
-pub type Stage { pub readonly parts: List<Part>, pub readonly fuel: Int }
+pub type Whereabouts = attached | dropped
+
+pub type Stage {
+  pub readonly parts: List<Part>,
+  pub readonly fuel: Int,
+  pub whereabouts: Whereabouts = :attached,
+}
   // No separator lies between two parts of a stage. The one on top falls away with it.
   claim every index in 0..@parts.size - 1 { @parts[index].kind is not :separator }
   // Its fuel is all in its own tanks.
@@ -11,7 +17,10 @@ pub type Stage { pub readonly parts: List<Part>, pub readonly fuel: Int }
 pub fn split(parts: [Part]) -> List<Stage> {
   claim result.flat_map(stage => stage.parts) == parts
   claim result.sum(stage => stage.exact_mass()) == parts.sum(part => part.mass())
-  claim every stage in result { stage.fuel == stage.capacity() }
+  claim every stage in result {
+    stage.fuel == stage.parts.sum(part => part.fuel) and stage.is_attached()
+  }
+
   claim every index in 0..result.size - 1 { result[index].parts.last() == :separator }
 
   var stages = List<Stage>(), current = List<Part>()
@@ -38,7 +47,7 @@ fn full_stage(parts: [Part]) -> Stage {
   Stage { parts, fuel: parts.sum(part => part.fuel) }
 }
 
-pub fn Stage.capacity(self) -> Int { @parts.sum(part => part.fuel) }
+pub fn Stage.is_attached(self) -> Bool { @whereabouts is :attached }
 
 // The mass for claims, in which a sum can't overflow.
 pub spec fn Stage.exact_mass(self) -> Int { @parts.sum(part => part.dry_mass) + @fuel }

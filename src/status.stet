@@ -15,10 +15,20 @@ pub fn after_burn(mission: Mission, burn: Burn) -> Text {
   "{burned}, and {rest}.\n{situation(mission)}"
 }
 
+pub fn after_drop(mission: Mission, index: Size) -> Text {
+  fuel = mission.stages[index].fuel
+  waste: Text = if fuel == 0 { "" } else { ", with {kg(fuel)} of fuel still in it" }
+  "Dropped stage {index + 1}{waste}. {ship_now(mission)}"
+}
+
+fn ship_now(mission: Mission) -> Text {
+  "The ship is now {kg(mission.mass_budget().attached)}, with stage {mission.lowest_stage() + 1} lowest."
+}
+
 pub fn page(mission: Mission) -> Text {
-  var rows: List<List<Text>> = [["stage", "mass", "fuel left"]]
+  var rows: List<List<Text>> = [["stage", "mass", "fuel left", "where"]]
   for index, stage in reverse mission.stages {
-    rows.push(["{index + 1}", kg(stage.mass()), kg(stage.fuel)])
+    rows.push(["{index + 1}", kg(stage.mass()), kg(stage.fuel), stage.whereabouts.name])
   }
 
   stages = unicode.format_table(rows, [:right, :right, :right])
@@ -26,9 +36,13 @@ pub fn page(mission: Mission) -> Text {
 }
 
 fn mass_budget(mission: Mission) -> Text {
-  attached = mission.attached_mass().with_commas()
-  burned = mission.burned_mass().with_commas()
-  "{attached} attached + {burned} burned = {kg(mission.launch_mass)} at launch"
+  budget = mission.mass_budget()
+  terms = [
+    "{budget.attached.with_commas()} attached",
+    "{budget.dropped.with_commas()} dropped",
+    "{budget.burned.with_commas()} burned",
+  ]
+  "{terms.join(" + ")} = {kg(mission.launch_mass)}"
 }
 
 // Where the ship is, and what comes next.
