@@ -3,7 +3,7 @@
 import ./design { Design }
 import ./physics
 import ./refusal { Refusal }
-import ./route { Leg, Maneuver, Moon, Position }
+import ./route { Leg, Maneuver, Moon, Place, Position }
 import ./stage { Stage }
 
 // One firing of one stage. `stage` is an index into the mission's stages.
@@ -36,23 +36,25 @@ pub fn Mission.new(design: Design, moon: Moon) -> Mission {
   Mission { moon, launch_mass: design.mass(), stages: stage.split(design.parts) }
 }
 
-pub data MassBudget { attached: Int, dropped: Int, burned: Int }
+pub data MassBudget { attached: Int, parked: Int, dropped: Int, burned: Int }
 
 pub fn Mission.mass_budget(self) -> MassBudget {
-  claim result.attached + result.dropped + result.burned == @launch_mass
+  claim result.attached + result.parked + result.dropped + result.burned == @launch_mass
   claim result.attached == @exact_attached_mass()
 
-  var attached = 0, dropped = 0
+  var attached = 0, parked = 0, dropped = 0
   for index, stage in @stages {
-    invariant attached + dropped == @stages[..index].sum(each_stage => each_stage.exact_mass())
+    invariant attached + parked + dropped
+      == @stages[..index].sum(each_stage => each_stage.exact_mass())
 
     match stage.whereabouts {
       :attached => attached += stage.mass()
+      :parked(_) => parked += stage.mass()
       :dropped => dropped += stage.mass()
     }
   }
 
-  MassBudget { attached, dropped, burned: @burns.sum(burn => burn.fuel_used) }
+  MassBudget { attached, parked, dropped, burned: @burns.sum(burn => burn.fuel_used) }
 }
 
 spec fn Mission.exact_attached_mass(self) -> Int {
@@ -105,6 +107,73 @@ pub fn Mission.drop(edit self) -> Size {
   if not carries_cabin(@stages[index + 1..]) { fail Refusal.no_cabin }
   @stages[index].whereabouts = :dropped
   index
+}
+
+pub type Side = above | below
+
+// Leaves the attached stages on one side of a stage where the ship is, and flies on with the rest.
+pub fn Mission.park(edit self, side: Side, stage_number: Int) {
+  claim if fails { self == old self }
+  claim if succeeds {
+    @position == old @position and @stages.size == old @stages.size
+  }
+
+  // A stage that's parked stays where the ship is, with its fuel.
+  claim every index, stage in @stages {
+    stage == (old @stages)[index]
+      or (stage.whereabouts is :parked(place)
+        and place == @position.place()
+        and stage.fuel == (old @stages)[index].fuel)
+  }
+
+  place = @position.starting_place(@moon)
+  if not (1 <= stage_number <= @stages.size and @stages[stage_number - 1].is_attached()) {
+    fail Refusal.not_attached(stage_number)
+  }
+
+  (start, end) = match side {
+    :above => (stage_number, @stages.size)
+    :below => (0, stage_number - 1)
+  }
+
+  if not @stages[start..end].any(stage => stage.is_attached()) {
+    fail Refusal.nothing_to_park(side.name, stage_number)
+  }
+
+  if not carries_cabin(@stages[..start]) and not carries_cabin(@stages[end..]) {
+    fail Refusal.no_cabin
+  }
+
+  for index in start..end {
+    if @stages[index].is_attached() { @stages[index].whereabouts = :parked(place) }
+  }
+}
+
+// Rejoins every stage that's parked where the ship is. They go back in the order of the design.
+pub fn Mission.dock(edit self) {
+  claim if fails { self == old self }
+  claim @stages.size == old @stages.size
+
+  // **Docking.** It gets back exactly the stages that were left here, with the fuel that they had.
+  claim if succeeds {
+    every index, before in old @stages {
+      if before.whereabouts is :parked(place) and place == old @position.place() {
+        @stages[index].is_attached() and @stages[index].fuel == before.fuel
+      } else {
+        @stages[index] == before
+      }
+    }
+  }
+
+  place = @position.starting_place(@moon)
+  if not @has_parked_at(place) { fail Refusal.nothing_parked(place.phrase(@moon)) }
+  for edit stage in @stages {
+    if stage.whereabouts == :parked(place) { stage.whereabouts = :attached }
+  }
+}
+
+pub fn Mission.has_parked_at(self, place: Place) -> Bool {
+  @stages.any(stage => stage.whereabouts == :parked(place))
 }
 
 fn carries_cabin(stages: [Stage]) -> Bool {

@@ -16,7 +16,8 @@ test "a stage that runs dry leaves its maneuver unfinished" {
   expect mission.position == :underway(:launch, 3_330)
   expect mission.fly(:liftoff) fails :no_fuel(1)
   expect mission.fly(:transfer) fails :unfinished("liftoff from home")
-  expect mission.mass_budget() == MassBudget { attached: 3_700, dropped: 0, burned: 12_000 }
+  expect mission.mass_budget()
+    == MassBudget { attached: 3_700, parked: 0, dropped: 0, burned: 12_000 }
 }
 
 test "a maneuver has to suit the place" {
@@ -98,11 +99,70 @@ test "the next stage finishes a maneuver, without the weight of the one that was
   expect mission.drop() == 0
   expect mission.fly(:liftoff)
     == Burn { leg: :launch, stage: 1, fuel_used: 2_750, speed_change: 3_477 }
-  expect mission.mass_budget() == MassBudget { attached: 1_400, dropped: 2_900, burned: 14_750 }
+  expect mission.mass_budget()
+    == MassBudget { attached: 1_400, parked: 0, dropped: 2_900, burned: 14_750 }
 }
 
 test "the last cabin can't be dropped" {
   var mission = mission_with([:pod, :separator, :capsule, :separator, :drum])
   expect mission.drop() == 0
   expect mission.drop() fails :no_cabin
+}
+
+test "a lander is left in orbit, and can only be rejoined there" {
+  var mission = mission_with([:heron, :barrel, :capsule, :separator, :wren, :flask, :pod])
+  mission.jump_to(:after(:outbound))
+  mission.park(:above, 1)
+  expect mission.mass_budget()
+    == MassBudget { attached: 18_900, parked: 1_560, dropped: 0, burned: 0 }
+
+  _ = mission.fly(:land)
+  expect mission.dock() fails :nothing_parked("on Luma")
+  _ = mission.fly(:liftoff)
+  mission.dock()
+  expect mission.stages.all(stage => stage.is_attached())
+  expect mission.stages[1].fuel == 540
+  expect mission.dock() fails :nothing_parked("in orbit around Luma")
+}
+
+test "a lander flies without its mother ship's weight or fuel, and goes back on top of it" {
+  var mission = mission_with([:heron, :barrel, :capsule, :separator, :wren, :drum, :pod])
+  mission.jump_to(:after(:outbound))
+  mission.park(:below, 2)
+
+  // 3,960 (1 - exp(-1,900 / 3,100)) is 1,814.6.
+  expect mission.fly(:land)
+    == Burn { leg: :descent, stage: 1, fuel_used: 1_815, speed_change: 1_900 }
+  expect mission.fly(:liftoff).speed_change < 1_850
+  expect mission.dock() fails :unfinished("liftoff from Luma")
+  expect mission.drop() fails :no_cabin
+
+  mission.jump_to(:after(:ascent))
+  mission.dock()
+  expect mission.fly(:transfer).stage == 0
+}
+
+test "parking needs something to leave, a cabin to fly on with, and a finished maneuver" {
+  var mission =
+    mission_with([:drum, :separator, :heron, :drum, :separator, :pod, :separator, :drum])
+  _ = mission.drop()
+  for number in [0, 1, 5] { expect mission.park(:above, number) fails :not_attached(_) }
+  expect mission.park(:below, 2) fails :nothing_to_park("below", 2)
+  expect mission.park(:above, 4) fails :nothing_to_park("above", 4)
+  expect mission.park(:above, 2) fails :no_cabin
+  expect mission.park(:below, 4) fails :no_cabin
+
+  _ = mission.fly(:liftoff)
+  expect mission.park(:below, 3) fails :unfinished("liftoff from home")
+}
+
+test "docking doesn't bring back a stage that was dropped, or one that's parked somewhere else" {
+  var mission = mission_with([:drum, :separator, :drum, :separator, :pod, :separator, :drum])
+  _ = mission.drop()
+  mission.park(:above, 3)
+  mission.jump_to(:after(:launch))
+  mission.park(:below, 3)
+  mission.dock()
+  expect mission.stages.map(stage => stage.whereabouts)
+    == [:dropped, :attached, :attached, :parked(:home)]
 }

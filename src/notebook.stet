@@ -73,6 +73,14 @@ fn Notebook.act(edit self, action: Action) -> Text {
       index = mission.drop()
       status.after_drop(mission, index)
     }
+    :park(side, stage_number) => {
+      mission.park(side, stage_number)
+      "Parked the stages {side.name} stage {stage_number}. {status.ship_now(mission)}"
+    }
+    :dock => {
+      mission.dock()
+      "Docked. {status.ship_now(mission)}"
+    }
   }
 }
 

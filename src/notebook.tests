@@ -136,7 +136,16 @@ test "a dropped stage takes its fuel with it" {
     "    2  4,150 kg   2,750 kg  attached",
     "    1    760 kg     540 kg  dropped",
     "",
-    "4,150 attached + 760 dropped + 0 burned = 4,910 kg",
+    "4,150 attached + 0 parked + 760 dropped + 0 burned = 4,910 kg",
     "The ship is on the ground at home. Next is the liftoff from home, 9,400 m/s.",
   ]
+}
+
+test "park and dock say what's left to fly" {
+  var notebook = notebook_after(["add wren flask separator finch drum pod", "mission pip"])
+  expect say(edit notebook, "park 2") == "Refused: write that as 'park above|below STAGE'."
+  expect say(edit notebook, "park below 2")
+    == "Parked the stages below stage 2. The ship is now 4,150 kg, with stage 2 lowest."
+  expect say(edit notebook, "show").contains("540 kg  parked on the ground at home")
+  expect say(edit notebook, "dock") == "Docked. The ship is now 4,910 kg, with stage 1 lowest."
 }

@@ -1,26 +1,29 @@
 // Parses a line into a command.
 import ./catalog { Part }
+import ./mission { Side }
 import ./refusal { Refusal }
 import ./route { Maneuver, Moon }
 
 // The first word of each command, with what `help` says about it.
-pub table Verb | usage: Str            | summary: Str {
-  add          | "add PART..."         | "stack parts on top of the ship, lowest first"
-  insert       | "insert SLOT PART..." | "slide parts in below the one in that slot"
-  remove       | "remove SLOT"         | "take a part out"
-  clear        | "clear"               | "start again with no parts"
-  mission      | "mission MOON"        | "take the ship to the launch pad"
-  liftoff      | "liftoff"             | "climb from the ground to orbit"
-  transfer     | "transfer"            | "cross from one world's orbit to the other's"
-  land         | "land"                | "come down from orbit"
-  burn         | "burn"                | "carry on with a maneuver, or start the trip's next one"
-  drop         | "drop"                | "let go of the lowest stage"
-  workshop     | "workshop"            | "end the mission, and go back to the design"
-  show         | "show"                | "look at the ship"
-  catalog      | "catalog"             | "list the parts"
-  moons        | "moons"               | "list the moons, and what each trip takes"
-  help         | "help"                | "list these commands"
-  quit         | "quit"                | "hang up"
+pub table Verb | usage: Str               | summary: Str {
+  add          | "add PART..."            | "stack parts on top of the ship, lowest first"
+  insert       | "insert SLOT PART..."    | "slide parts in below the one in that slot"
+  remove       | "remove SLOT"            | "take a part out"
+  clear        | "clear"                  | "start again with no parts"
+  mission      | "mission MOON"           | "take the ship to the launch pad"
+  liftoff      | "liftoff"                | "climb from the ground to orbit"
+  transfer     | "transfer"               | "cross from one world's orbit to the other's"
+  land         | "land"                   | "come down from orbit"
+  burn         | "burn"                   | "carry on with a maneuver, or start the trip's next one"
+  drop         | "drop"                   | "let go of the lowest stage"
+  park         | "park above|below STAGE" | "leave the stages on that side of a stage here"
+  dock         | "dock"                   | "rejoin the stages that are parked here"
+  workshop     | "workshop"               | "end the mission, and go back to the design"
+  show         | "show"                   | "look at the ship"
+  catalog      | "catalog"                | "list the parts"
+  moons        | "moons"                  | "list the moons, and what each trip takes"
+  help         | "help"                   | "list these commands"
+  quit         | "quit"                   | "hang up"
 }
 
 pub type Command =
@@ -38,7 +41,7 @@ pub type Command =
 pub type Change = add(List<Part>) | insert(slot: Int, parts: List<Part>) | remove(slot: Int) | clear
 
 // Something that's done in a mission.
-pub type Action = fly(Maneuver) | fly_next | drop
+pub type Action = fly(Maneuver) | fly_next | drop | park(side: Side, stage_number: Int) | dock
 
 // Returns none for a blank line. Capitals and extra spaces don't matter.
 pub fn parse(line: [u8]) -> Command? {
@@ -59,6 +62,9 @@ pub fn parse(line: [u8]) -> Command? {
     (:land, []) => :act(:fly(:land))
     (:burn, []) => :act(:fly_next)
     (:drop, []) => :act(:drop)
+    (:park, ["above", stage]) => :act(:park(:above, parse_number(stage, verb)))
+    (:park, ["below", stage]) => :act(:park(:below, parse_number(stage, verb)))
+    (:dock, []) => :act(:dock)
     (:workshop, []) => :workshop
     (:show, []) => :show
     (:catalog, []) => :catalog

@@ -19,6 +19,9 @@ pub type Refusal =
   | no_engine(stage_number: Int)
   | no_fuel(stage_number: Int)
   | too_heavy(stage_number: Int, thrust: Int, weight: Int)
+  | not_attached(stage_number: Int)
+  | nothing_to_park(side: Text, stage_number: Int)
+  | nothing_parked(place: Text)
 
 pub fn Refusal.explanation(self) -> Text {
   match self {
@@ -39,5 +42,8 @@ pub fn Refusal.explanation(self) -> Text {
     :no_engine(number) => "stage {number} has no engine."
     :no_fuel(number) => "stage {number} has no fuel, and can't draw any across a separator."
     :too_heavy(number, thrust, weight) => "stage {number}'s thrust of {force(thrust)} doesn't exceed the ship's weight of {force(weight)}."
+    :not_attached(number) => "the ship has no stage {number} attached. Try 'show'."
+    :nothing_to_park(side, number) => "nothing is attached {side} stage {number}."
+    :nothing_parked(place) => "nothing is parked {place}."
   }
 }

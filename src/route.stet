@@ -100,16 +100,20 @@ pub fn Position.next_leg(self, moon: Moon) -> (Leg, ToGo)? {
   (next, next.cost(moon))
 }
 
-// The leg that a maneuver would fly from here, and what's left of it.
-pub fn Position.leg_for(self, maneuver: Maneuver, moon: Moon) -> (Leg, ToGo) {
-  place: Place = match self {
-    :underway(leg, to_go) if leg.maneuver == maneuver => return (leg, to_go)
+// Where the ship is, if it's free to start a maneuver, park or dock.
+pub fn Position.starting_place(self, moon: Moon) -> Place {
+  match self {
+    :on_pad => :home
     :underway(leg, _) => fail Refusal.unfinished(leg.title(moon))
     :after(:reentry) => fail Refusal.mission_over
     :after(leg) => leg.to
-    :on_pad => :home
   }
+}
 
+// The leg that a maneuver would fly from here, and what's left of it.
+pub fn Position.leg_for(self, maneuver: Maneuver, moon: Moon) -> (Leg, ToGo) {
+  if self is :underway(leg, to_go) and leg.maneuver == maneuver { return (leg, to_go) }
+  place = @starting_place(moon)
   next = Leg.all.first_where(leg => leg.from == place and leg.maneuver == maneuver)
     else fail Refusal.wrong_place(maneuver.name, place.phrase(moon))
   (next, next.cost(moon))

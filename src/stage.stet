@@ -1,7 +1,8 @@
 // A stage is the parts between two separators. Its engines burn together, and share its tanks.
 import ./catalog { Part }
+import ./route { Place }
 
-pub type Whereabouts = attached | dropped
+pub type Whereabouts = attached | parked(Place) | dropped
 
 pub type Stage {
   pub readonly parts: List<Part>,

@@ -1,6 +1,8 @@
 // What the designer is told while she flies.
 import unicode
 import ./mission { Burn, Mission }
+import ./route { Moon }
+import ./stage { Stage }
 import ./units { kg, speed }
 
 pub fn briefing(mission: Mission) -> Text {
@@ -21,24 +23,33 @@ pub fn after_drop(mission: Mission, index: Size) -> Text {
   "Dropped stage {index + 1}{waste}. {ship_now(mission)}"
 }
 
-fn ship_now(mission: Mission) -> Text {
+pub fn ship_now(mission: Mission) -> Text {
   "The ship is now {kg(mission.mass_budget().attached)}, with stage {mission.lowest_stage() + 1} lowest."
 }
 
 pub fn page(mission: Mission) -> Text {
   var rows: List<List<Text>> = [["stage", "mass", "fuel left", "where"]]
   for index, stage in reverse mission.stages {
-    rows.push(["{index + 1}", kg(stage.mass()), kg(stage.fuel), stage.whereabouts.name])
+    rows.push(["{index + 1}", kg(stage.mass()), kg(stage.fuel), whereabouts(stage, mission.moon)])
   }
 
   stages = unicode.format_table(rows, [:right, :right, :right])
   "{stages}\n{mass_budget(mission)}\n{situation(mission)}"
 }
 
+fn whereabouts(stage: Stage, moon: Moon) -> Text {
+  match stage.whereabouts {
+    :attached => "attached"
+    :parked(place) => "parked {place.phrase(moon)}"
+    :dropped => "dropped"
+  }
+}
+
 fn mass_budget(mission: Mission) -> Text {
   budget = mission.mass_budget()
   terms = [
     "{budget.attached.with_commas()} attached",
+    "{budget.parked.with_commas()} parked",
     "{budget.dropped.with_commas()} dropped",
     "{budget.burned.with_commas()} burned",
   ]
