@@ -1,5 +1,6 @@
 // One designer's notebook, which carries out her commands. Nothing here waits.
 import ./blueprint
+import ./debrief
 import ./design { Design }
 import ./mission { Mission }
 import ./protocol { Action, Change, Command }
@@ -30,6 +31,7 @@ pub fn Notebook.run(edit self, command: Command) -> Text {
     :change(change) => @change_design(change)
     :start_mission(moon) => @start_mission(moon)
     :act(action) => @act(action)
+    :debrief => debrief.page(@mission else fail Refusal.in_workshop)
     :workshop => @end_mission()
     :show => if @mission is some(mission) { status.page(mission) } else { blueprint.page(@design) }
     :catalog => reference.catalog_page()

@@ -18,6 +18,7 @@ pub table Verb | usage: Str               | summary: Str {
   drop         | "drop"                   | "let go of the lowest stage"
   park         | "park above|below STAGE" | "leave the stages on that side of a stage here"
   dock         | "dock"                   | "rejoin the stages that are parked here"
+  debrief      | "debrief"                | "see what each stage supplied, and where it fell short"
   workshop     | "workshop"               | "end the mission, and go back to the design"
   show         | "show"                   | "look at the ship"
   catalog      | "catalog"                | "list the parts"
@@ -30,6 +31,7 @@ pub type Command =
   | change(Change)
   | start_mission(Moon)
   | act(Action)
+  | debrief
   | workshop
   | show
   | catalog
@@ -65,6 +67,7 @@ pub fn parse(line: [u8]) -> Command? {
     (:park, ["above", stage]) => :act(:park(:above, parse_number(stage, verb)))
     (:park, ["below", stage]) => :act(:park(:below, parse_number(stage, verb)))
     (:dock, []) => :act(:dock)
+    (:debrief, []) => :debrief
     (:workshop, []) => :workshop
     (:show, []) => :show
     (:catalog, []) => :catalog

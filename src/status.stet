@@ -37,7 +37,7 @@ pub fn page(mission: Mission) -> Text {
   "{stages}\n{mass_budget(mission)}\n{situation(mission)}"
 }
 
-fn whereabouts(stage: Stage, moon: Moon) -> Text {
+pub fn whereabouts(stage: Stage, moon: Moon) -> Text {
   match stage.whereabouts {
     :attached => "attached"
     :parked(place) => "parked {place.phrase(moon)}"
@@ -45,7 +45,7 @@ fn whereabouts(stage: Stage, moon: Moon) -> Text {
   }
 }
 
-fn mass_budget(mission: Mission) -> Text {
+pub fn mass_budget(mission: Mission) -> Text {
   budget = mission.mass_budget()
   terms = [
     "{budget.attached.with_commas()} attached",
