@@ -1,15 +1,17 @@
-// The debriefing: what each stage supplied, and how the mission went.
+// The debriefing: what each stage supplied, and where the design fell short.
 import unicode
+import ./forecast { Shortfall }
 import ./mission { Mission }
 import ./status
-import ./units { kg, speed }
+import ./units { force, kg, speed }
 
 pub fn page(mission: Mission) -> Text {
   sections = [
     "Debriefing of the mission to {mission.moon.title}\n",
     burn_table(mission),
     stage_table(mission),
-    status.mass_budget(mission),
+    "{status.mass_budget(mission)}\n",
+    verdict(mission),
   ]
   sections.join("\n")
 }
@@ -43,4 +45,37 @@ fn stage_table(mission: Mission) -> Text {
 
 fn supplied_by(mission: Mission, stage: Size) -> Int {
   mission.burns.filter(burn => burn.stage == stage).sum(burn => burn.speed_change)
+}
+
+fn verdict(mission: Mission) -> Text {
+  if mission.position is :after(:reentry) { return homecoming(mission) }
+  shortfall = forecast.shortfall(mission)
+    else return "Nothing has fallen short. The ship has what it takes to finish the trip."
+  heading = if shortfall.is_ahead {
+    "The design will fall short, if you burn each stage dry and park nothing more."
+  } else {
+    "The design fell short."
+  }
+
+  missing = speed(shortfall.to_get_home(mission.moon))
+  "{heading}\n{explanation(mission, shortfall)}\nFrom there, the rest of the trip takes {missing}."
+}
+
+fn explanation(mission: Mission, shortfall: Shortfall) -> Text {
+  leg = shortfall.leg.title(mission.moon)
+  match shortfall.cause {
+    :out_of_fuel => "The engines have no fuel for the last {speed(shortfall.to_go)} of the {leg}."
+    :too_heavy(number, thrust, weight) => "Stage {number} is too weak for the {leg}: {force(thrust)} against a weight of {force(weight)}."
+  }
+}
+
+fn homecoming(mission: Mission) -> Text {
+  moon = mission.moon.title
+  if mission.burns.any(burn => burn.leg is :descent) {
+    "It worked! The ship landed on {moon} and came home."
+  } else if mission.burns.any(burn => burn.leg is :outbound) {
+    "The ship circled {moon} and came home, but didn't land there."
+  } else {
+    "The ship came home without reaching {moon}."
+  }
 }

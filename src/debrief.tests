@@ -37,3 +37,104 @@ test "the debriefing shows fuel that no engine could reach" {
         1      0 m/s       0 kg  attached
     """)
 }
+
+// The last paragraph of the debriefing, after the lines have been typed.
+fn verdict_after(lines: [Str]) -> List<Text> {
+  var notebook = notebook_after(lines)
+  page = say(edit notebook, "debrief")
+  paragraphs = page.split_text("\n\n").list()
+  paragraphs[paragraphs.size - 1].lines().map(line => copy line)
+}
+
+test "the debriefing says where the fuel will run out, and then that it did" {
+  where_it_ends: List<Text> = [
+    "The engines have no fuel for the last 325 m/s of the liftoff from Pip.",
+    "From there, the rest of the trip takes 825 m/s.",
+  ]
+  ahead = verdict_after([pip_ship, "mission pip"])
+  expect ahead[0] == "The design will fall short, if you burn each stage dry and park nothing more."
+  expect ahead[1..] == where_it_ends
+
+  flown = verdict_after([
+    pip_ship,
+    "mission pip",
+    "liftoff",
+    "drop",
+    "burn",
+    "transfer",
+    "drop",
+    "burn",
+    "land",
+    "liftoff",
+  ])
+  expect flown[0] == "The design fell short."
+  expect flown[1..] == where_it_ends
+}
+
+test "the debriefing says when a stage is too weak" {
+  expect verdict_after(["add wren drum pod", "mission luma"]) == [
+    "The design fell short.",
+    "Stage 1 is too weak for the liftoff from home: 16,000 N against a weight of 38,847 N.",
+    "From there, the rest of the trip takes 18,050 m/s.",
+  ]
+}
+
+// Its third stage takes a lander to Luma, and has the fuel to bring the crew home.
+const luma_ship =
+  "add roc roc tower tower tower separator heron heron heron silo silo silo separator"
+    + " heron barrel barrel barrel capsule separator wren drum flask flask pod"
+
+const to_luma_orbit: List<Text> = [
+  luma_ship,
+  "mission luma",
+  "liftoff",
+  "drop",
+  "burn",
+  "drop",
+  "burn",
+  "transfer",
+]
+
+fn verdict_from_luma_orbit(lines: List<Text>) -> List<Text> {
+  verdict_after((to_luma_orbit + lines).map(line => line[..]))
+}
+
+test "the forecast counts on a mother ship that's waiting in orbit" {
+  expect verdict_from_luma_orbit(["park below 4", "land"])
+    == ["Nothing has fallen short. The ship has what it takes to finish the trip."]
+}
+
+test "a ship that gets home is told how far it went" {
+  expect verdict_from_luma_orbit(["park below 4", "land", "liftoff", "dock", "transfer", "land"])
+    == ["It worked! The ship landed on Luma and came home."]
+  expect verdict_from_luma_orbit(["transfer", "drop", "burn", "land"])
+    == ["The ship circled Luma and came home, but didn't land there."]
+  expect verdict_after([pip_ship, "mission pip", "liftoff", "drop", "burn", "land"])
+    == ["The ship came home without reaching Pip."]
+}
+
+test "the forecast doesn't count on a mother ship that was dropped" {
+  expect verdict_from_luma_orbit(["drop", "land"])[1]
+    == "The engines have no fuel for the last 400 m/s of the transfer home."
+}
+
+test "the forecast leaves dead weight parked" {
+  to_pip = [
+    "{luma_ship} separator capsule",
+    "mission pip",
+    "burn",
+    "drop",
+    "burn",
+    "drop",
+    "burn",
+    "burn",
+  ]
+  var notebook = notebook_after(to_pip.map(line => line[..]))
+  for line in ["drop", "park above 4", "land", "liftoff", "land", "liftoff", "land", "liftoff"] {
+    expect not say(edit notebook, line).starts_with("Refused")
+  }
+
+  expect say(edit notebook, "debrief").contains("Nothing has fallen short.")
+  _ = say(edit notebook, "dock")
+  expect say(edit notebook, "debrief").contains("The design will fall short")
+}

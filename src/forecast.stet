@@ -1,0 +1,63 @@
+// Finds where a design falls short, by flying a copy of the mission on to its end. It burns each
+// stage dry before it drops it, and parks nothing.
+import ./mission { Mission }
+import ./route { Leg, Moon, Place }
+
+pub data Shortfall {
+  leg: Leg,
+  to_go: Int,  // What's left of that leg, in m/s.
+  cause: Cause,
+  is_ahead: Bool,  // Whether the ship has burns to make before it gets there.
+}
+
+pub type Cause = out_of_fuel | too_heavy(stage_number: Int, thrust: Int, weight: Int)
+
+// What's parked in orbit may be the ride home, or dead weight, so each choice is tried.
+const docking_plans: List<List<Place>> = [
+  [],
+  [:moon_orbit],
+  [:home_orbit],
+  [:moon_orbit, :home_orbit],
+]
+
+// Returns none if the ship is home, or can get there.
+pub fn shortfall(mission: Mission) -> Shortfall? {
+  var shortfalls = List<Shortfall>()
+  for plan in docking_plans { shortfalls.push(try fly_on(copy mission, plan)) }
+  shortfalls.min_by(shortfall => shortfall.to_get_home(mission.moon))
+}
+
+// The speed change that's missing from the whole trip.
+pub fn Shortfall.to_get_home(self, moon: Moon) -> Int {
+  @to_go + Leg.all[Int(@leg) + 1..].sum(leg => leg.cost(moon))
+}
+
+fn fly_on(take mission: Mission, dock_at: [Place]) -> Shortfall? {
+  burns_flown = mission.burns.size
+  loop {
+    (leg, to_go) = try mission.position.next_leg(mission.moon)
+    if leg is :inbound | :reentry
+        and mission.position.place() is some(place)
+        and dock_at.has(place)
+        and mission.has_parked_at(place) {
+      mission.dock() catch _ { panic("something is parked where the ship is") }
+    }
+
+    if burn_or_drop(edit mission) is some(cause) {
+      return Shortfall { leg, to_go, cause, is_ahead: mission.burns.size > burns_flown }
+    }
+  }
+}
+
+// Returns why the ship can go no further, if it can't.
+fn burn_or_drop(edit mission: Mission) -> Cause? {
+  _ = mission.fly_next() catch refusal {
+    match refusal {
+      :too_heavy(stage_number, thrust, weight) => return :too_heavy(stage_number, thrust, weight)
+      :no_engine(_) | :no_fuel(_) => _ = mission.drop() catch :no_cabin { return :out_of_fuel }
+      else => panic("the trip's next maneuver suits the place")
+    }
+  }
+
+  none
+}
