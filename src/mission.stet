@@ -26,6 +26,12 @@ pub type Mission {
   }
   // **Crew.** The ship that's flown always has a cabin.
   claim @stages.any(stage => stage.is_attached() and stage.has_cabin())
+  // **Parts.** Each stage keeps the parts that it was launched with.
+  claim every method {
+    @launch_mass == old @launch_mass
+      and @stages.size == old @stages.size
+      and every index, stage in @stages { stage.parts == (old @stages)[index].parts }
+  }
 
 pub fn Mission.new(design: Design, moon: Moon) -> Mission {
   claim succeeds == design.parts.any(part => part.kind is :cabin)
@@ -63,6 +69,9 @@ spec fn Mission.exact_attached_mass(self) -> Int {
 
 // The index of the only stage whose engines are clear to fire.
 pub fn Mission.lowest_stage(self) -> Size {
+  claim result < @stages.size and @stages[result].is_attached()
+  claim every index in 0..result { not @stages[index].is_attached() }
+
   @stages.find_where(stage => stage.is_attached()) else panic("the crew's stage is attached")
 }
 
@@ -71,6 +80,36 @@ pub fn Mission.lowest_stage(self) -> Size {
 // Starts a maneuver, or carries on with it. If the stage runs dry first, it's left unfinished.
 pub fn Mission.fly(edit self, maneuver: Maneuver) -> Burn {
   claim if fails { self == old self }
+
+  spec lowest = old @lowest_stage()
+  spec firing = (old @stages)[lowest]
+  spec thrust = firing.parts.sum(part => part.thrust)
+  spec mass_before = old @exact_attached_mass()
+
+  // **Separators.** The lowest stage burns its own fuel, and no other stage is touched.
+  claim if succeeds {
+    result.stage == lowest
+      and firing.parts.any(part => part.kind is :engine)
+      and @stages[lowest].fuel == firing.fuel - result.fuel_used
+      and @stages[lowest].is_attached()
+  }
+
+  claim every index, stage in @stages { index == lowest or stage == (old @stages)[index] }
+
+  // **Liftoff.** A ship with fuel leaves the ground exactly when its thrust exceeds its weight.
+  spec can_lift_off = maneuver is :liftoff and firing.fuel > 0
+  claim if old @position is :on_pad {
+    succeeds == (can_lift_off and 100 * thrust > mass_before * route.home_gravity)
+  }
+
+  claim if old @position is :after(:descent) {
+    succeeds == (can_lift_off and 100 * thrust > mass_before * @moon.gravity)
+  }
+
+  // **Speed.** A burn never gives more than the rocket equation does.
+  claim if succeeds and firing.exhaust_speed() is some(exhaust) {
+    result.speed_change <= physics.speed_change(exhaust, mass_before, result.fuel_used)
+  }
 
   (leg, to_go) = @position.leg_for(maneuver, @moon)
   index = @lowest_stage()
@@ -102,6 +141,14 @@ pub fn Mission.fly_next(edit self) -> Burn {
 // Lets go of the lowest stage for good, with any fuel that's left in it, and returns its index.
 pub fn Mission.drop(edit self) -> Size {
   claim if fails { self == old self }
+  claim if succeeds {
+    result == old @lowest_stage() and @stages[result].whereabouts is :dropped
+  }
+
+  claim @position == old @position
+  claim every index, stage in @stages {
+    index == old @lowest_stage() or stage == (old @stages)[index]
+  }
 
   index = @lowest_stage()
   if not carries_cabin(@stages[index + 1..]) { fail Refusal.no_cabin }
@@ -114,9 +161,7 @@ pub type Side = above | below
 // Leaves the attached stages on one side of a stage where the ship is, and flies on with the rest.
 pub fn Mission.park(edit self, side: Side, stage_number: Int) {
   claim if fails { self == old self }
-  claim if succeeds {
-    @position == old @position and @stages.size == old @stages.size
-  }
+  claim @position == old @position
 
   // A stage that's parked stays where the ship is, with its fuel.
   claim every index, stage in @stages {
@@ -152,7 +197,7 @@ pub fn Mission.park(edit self, side: Side, stage_number: Int) {
 // Rejoins every stage that's parked where the ship is. They go back in the order of the design.
 pub fn Mission.dock(edit self) {
   claim if fails { self == old self }
-  claim @stages.size == old @stages.size
+  claim @position == old @position
 
   // **Docking.** It gets back exactly the stages that were left here, with the fuel that they had.
   claim if succeeds {

@@ -27,6 +27,11 @@ pub fn Notebook.run(edit self, command: Command) -> Text {
   // Nothing that's typed during a mission changes the design.
   claim if old @mission is not none { @design == old @design }
 
+  // Nor does it change the parts that are flying.
+  claim if old @mission is some(before) and @mission is some(after) {
+    after.stages.map(stage => stage.parts) == before.stages.map(stage => stage.parts)
+  }
+
   match command {
     :change(change) => @change_design(change)
     :start_mission(moon) => @start_mission(moon)
