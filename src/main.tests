@@ -54,20 +54,25 @@ test "a designer may think for up to an hour" {
   with_server(() => {
     connect("ada")
     wait(59m)
-    expect send("ada", "\n") == "workshop> "
+    expect send("ada", "add heron pod\n") == "2 parts in 1 stage, 2,700 kg.\nworkshop> "
     wait(61m)
-    expect receive("ada") == "\nNothing was typed for an hour, so the server is hanging up.\n"
+    expect receive("ada").lines() == [
+      "",
+      "To build your ship again: add heron pod",
+      "Nothing was typed for an hour, so the server is hanging up.",
+    ]
   })
 }
 
 test "a shutdown doesn't wait for an idle designer" {
   with_server(() => {
     connect("ada")
+    _ = send("ada", "add pod\nmission pip\n")
     since = checkpoint()
     send_sigterm()
     expect since.exit_codes() == [0]
     expect checkpoint().at - since.at < 1000
-    expect receive("ada") == "\nThe server is shutting down.\n"
+    expect receive("ada") == "\nTo build your ship again: add pod\nThe server is shutting down.\n"
   })
 }
 

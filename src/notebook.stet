@@ -19,6 +19,12 @@ pub fn Notebook.prompt(self) -> Str {
   if @mission is none { "workshop> " } else { "mission> " }
 }
 
+// A notebook ends with its connection, so the designer is given this line to keep. It's empty if
+// there's no ship.
+pub fn Notebook.keepsake(self) -> Text {
+  "To build your ship again: {@design.recipe() else return ""}\n"
+}
+
 // Returns the reply.
 pub fn Notebook.run(edit self, command: Command) -> Text {
   // A command that's refused changes nothing.
@@ -42,7 +48,7 @@ pub fn Notebook.run(edit self, command: Command) -> Text {
     :catalog => reference.catalog_page()
     :moons => reference.moons_page()
     :help => reference.help_page()
-    :quit => "Goodbye."
+    :quit => "{@keepsake()}Goodbye."
   }
 }
 

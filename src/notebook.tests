@@ -149,3 +149,8 @@ test "park and dock say what's left to fly" {
   expect say(edit notebook, "show").contains("540 kg  parked on the ground at home")
   expect say(edit notebook, "dock") == "Docked. The ship is now 4,910 kg, with stage 1 lowest."
 }
+
+test "a designer who quits is given the line that builds her ship" {
+  var notebook = notebook_after(["add wren separator pod", "mission pip", "drop"])
+  expect say(edit notebook, "quit") == "To build your ship again: add wren separator pod\nGoodbye."
+}

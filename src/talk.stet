@@ -16,10 +16,22 @@ pub const options: listener.Options = listener.Options {
   limits: tasks.Limits { cpu: :per_slice(10s), memory: 4 << 20 },
 }
 
-// A line that isn't a command leaves the connection open. A typo mustn't cost the designer her
-// ship, and a caller that speaks some other protocol can reach nothing but its own notebook.
 pub fn handle_connection(edit connection: listener.Connection) {
   var notebook = Notebook()
+  converse(edit connection, edit notebook) catch reason {
+    if reason is :idle | :draining {
+      connection.send("\n{notebook.keepsake()}")
+      connection.flush()
+      connection.mark_idle()  // Failing in the middle of a reply would reset the connection.
+    }
+
+    fail reason
+  }
+}
+
+// A line that isn't a command leaves the connection open. A typo mustn't cost the designer her
+// ship, and a caller that speaks some other protocol can reach nothing but its own notebook.
+fn converse(edit connection: listener.Connection, edit notebook: Notebook) {
   var reply: Text = "{reference.greeting}\n"
   loop {
     connection.send("{reply}{notebook.prompt()}")
@@ -46,10 +58,9 @@ fn read_line(edit connection: listener.Connection) -> List<u8> {
 // The listener calls this whenever a connection ends, unless handle_connection returned normally.
 pub fn send_goodbye(socket: net.Conn, reason: listener.EndReason) {
   match reason {
-    :full => _ = Net.write(socket, "\nThe server is full. Try again later.\n")
-    :draining => _ = Net.write(socket, "\nThe server is shutting down.\n")
-    :idle =>
-      _ = Net.write(socket, "\nNothing was typed for an hour, so the server is hanging up.\n")
+    :full => _ = Net.write(socket, "The server is full. Try again later.\n")
+    :draining => _ = Net.write(socket, "The server is shutting down.\n")
+    :idle => _ = Net.write(socket, "Nothing was typed for an hour, so the server is hanging up.\n")
     :too_long | :stopped(_) | :closed | :aborted => {}
   }
 }
