@@ -150,11 +150,13 @@ pub fn Mission.drop(edit self) -> Size {
     index == old @lowest_stage() or stage == (old @stages)[index]
   }
 
+  if not @can_drop() { fail Refusal.no_cabin }
   index = @lowest_stage()
-  if not carries_cabin(@stages[index + 1..]) { fail Refusal.no_cabin }
   @stages[index].whereabouts = :dropped
   index
 }
+
+pub fn Mission.can_drop(self) -> Bool { carries_cabin(@stages[@lowest_stage() + 1..]) }
 
 pub type Side = above | below
 

@@ -119,7 +119,7 @@ test "a burn says what it took, what it gave and what's left to do" {
   notebook = notebook_after(["add heron heron silo pod", "mission pip"])
   expect say(edit notebook, "liftoff").lines() == [
     "Stage 1 burned 56,000 kg for 8,511 m/s, and is dry.",
-    "The liftoff from home has 889 m/s to go.",
+    "The liftoff from home has 889 m/s to go. Type 'debrief'.",
   ]
   expect say(edit notebook, "land")
     == "Refused: the liftoff from home isn't finished. Type 'burn' to carry on."
@@ -137,7 +137,7 @@ test "a dropped stage takes its fuel with it" {
     "    1    760 kg     540 kg  dropped",
     "",
     "4,150 attached + 0 parked + 760 dropped + 0 burned = 4,910 kg",
-    "The ship is on the ground at home. Next is the liftoff from home, 9,400 m/s.",
+    "The ship is on the ground at home. Next is 'liftoff', which takes 9,400 m/s.",
   ]
 }
 
@@ -153,4 +153,12 @@ test "park and dock say what's left to fly" {
 test "a designer who quits is given the line that builds her ship" {
   var notebook = notebook_after(["add wren separator pod", "mission pip", "drop"])
   expect say(edit notebook, "quit") == "To build your ship again: add wren separator pod\nGoodbye."
+}
+
+test "an unfinished maneuver says what to type next" {
+  var notebook = notebook_after(["add heron barrel separator finch drum pod", "mission pip"])
+  expect say(edit notebook, "liftoff").ends_with("to go. Type 'drop', then 'burn'.")
+  _ = say(edit notebook, "drop")
+  expect say(edit notebook, "show").ends_with("to go. Type 'burn'.")
+  expect say(edit notebook, "burn").ends_with("to go. Type 'debrief'.")
 }

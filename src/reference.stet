@@ -18,7 +18,7 @@ pub fn help_page() -> Text {
 }
 
 pub fn catalog_page() -> Text {
-  var rows: List<List<Text>> = [["part", "kind", "mass", "", ""]]
+  var rows: List<List<Text>> = [["part", "kind", "mass", "fuel, or thrust and exhaust"]]
   for part in Part.all {
     rows.push([part.name, part.kind.name, kg(part.mass()), ability(part), part.note])
   }

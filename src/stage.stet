@@ -61,6 +61,8 @@ pub fn Stage.mass(self) -> Int {
 
 pub fn Stage.thrust(self) -> Int { @parts.sum(part => part.thrust) }
 
+pub fn Stage.can_fire(self) -> Bool { @fuel > 0 and @thrust() > 0 }
+
 pub fn Stage.has_cabin(self) -> Bool { @parts.any(part => part.kind is :cabin) }
 
 // The exhaust speed of all the engines together, which is their thrust divided by the fuel that

@@ -56,10 +56,17 @@ pub fn mass_budget(mission: Mission) -> Text {
   "{terms.join(" + ")} = {kg(mission.launch_mass)}"
 }
 
-// Where the ship is, and what comes next.
+// Where the ship is, what comes next, and what to type.
 fn situation(mission: Mission) -> Text {
   moon = mission.moon
-  (leg, to_go) = mission.position.next_leg(moon) else return "The crew is home."
-  place = mission.position.place() else return "The {leg.title(moon)} has {speed(to_go)} to go."
-  "The ship is {place.phrase(moon)}. Next is the {leg.title(moon)}, {speed(to_go)}."
+  (leg, to_go) = mission.position.next_leg(moon) else return "The crew is home. Type 'debrief'."
+  place = mission.position.place()
+    else return "The {leg.title(moon)} has {speed(to_go)} to go. {advice_when_underway(mission)}"
+  "The ship is {place.phrase(moon)}. Next is '{leg.maneuver.name}', which takes {speed(to_go)}."
+}
+
+fn advice_when_underway(mission: Mission) -> Str {
+  if mission.stages[mission.lowest_stage()].can_fire() { return "Type 'burn'." }
+  has_another = mission.stages.any(stage => stage.is_attached() and stage.can_fire())
+  if has_another and mission.can_drop() { "Type 'drop', then 'burn'." } else { "Type 'debrief'." }
 }
