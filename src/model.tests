@@ -1,0 +1,224 @@
+// Flies random missions by typing into a notebook, beside a plain model of the rules. The model
+// keeps a record for each part, solves the rocket equation directly, and takes only the catalog's
+// and the moons' numbers from the program.
+import random
+import ./catalog { Part }
+import ./route { Moon }
+import ./transcript { notebook_after, say }
+
+type Piece { part: Part, stage: Int, fuel: Int, spot: Text = "ship" }
+
+type Model {
+  moon: Moon,
+  pieces: List<Piece>,
+  place: Text = "home",  // During a maneuver, this is where it leads.
+  maneuver: Text = "",
+  cost: Int = 0,
+  to_go: Int = 0,
+  gravity: Int = 0,  // Of the world that the maneuver has to hold the ship up against.
+  burned: Int = 0,
+}
+
+fn Model.new(parts: [Part], moon: Moon) -> Model {
+  var pieces = List<Piece>()
+  for index, part in parts {
+    pieces.push(Piece {
+      part,
+      stage: 1 + parts[..index].count(below => below is :separator),
+      fuel: part.fuel,
+    })
+  }
+
+  Model { moon, pieces }
+}
+
+fn Model.ship(self) -> List<Piece> { @pieces.filter(piece => piece.spot == "ship") }
+
+fn Model.mass_where(self, is_there: fn(Str) -> Bool) -> Int {
+  @pieces.filter(piece => is_there(piece.spot)).sum(piece => piece.part.dry_mass + piece.fuel)
+}
+
+fn Model.mass_budget(self) -> Text {
+  attached = @mass_where(spot => spot == "ship").with_commas()
+  parked = @mass_where(spot => spot is not "ship" | "gone").with_commas()
+  dropped = @mass_where(spot => spot == "gone").with_commas()
+  total = @pieces.sum(piece => piece.part.dry_mass + piece.part.fuel).with_commas()
+  "{attached} attached + {parked} parked + {dropped} dropped + {@burned.with_commas()} burned = {total} kg"
+}
+
+fn Model.is_home_again(self) -> Bool { @place == "home" and @to_go == 0 and @burned > 0 }
+
+// Each of the methods below returns none if the rules refuse it, or else a part of the reply.
+
+fn Model.fly(edit self, maneuver: Str) -> Text? {
+  if @is_home_again() or (@to_go > 0 and maneuver != @maneuver) { return none }
+  if @to_go == 0 {
+    plan: (Str, Int, Int) = match (@place[..], maneuver) {
+      ("home", "liftoff") => ("home orbit", 9_400, 981)
+      ("home orbit", "land") => ("home", 100, 0)
+      ("home orbit", "transfer") => ("moon orbit", @moon.outbound, 0)
+      ("moon orbit", "transfer") => ("home orbit", @moon.inbound, 0)
+      ("moon orbit", "land") => ("moon", @moon.descent, @moon.gravity)
+      ("moon", "liftoff") => ("moon orbit", @moon.ascent, @moon.gravity)
+      else => return none
+    }
+
+    self = Model { ..self, place: plan.0, maneuver, cost: plan.1, to_go: plan.1, gravity: plan.2 }
+  }
+
+  stage = @ship()[0].stage
+  engines = @ship().filter(piece => piece.stage == stage and piece.part.kind is :engine)
+  fuel = @ship().filter(piece => piece.stage == stage).sum(piece => piece.fuel)
+  if engines.is_empty() or fuel == 0 { return none }
+
+  mass = @mass_where(spot => spot == "ship")
+  thrust = engines.sum(engine => engine.part.thrust)
+  is_low = maneuver == "land" or 3 * (@cost - @to_go) < @cost
+  if is_low and thrust * 100 <= mass * @gravity { return none }
+
+  flow = engines.sum(engine => F64(engine.part.thrust) / F64(engine.part.exhaust_speed))
+  exhaust = (F64(thrust) / flow).round()
+  needed = whole((F64(mass) * (1.0 - (-F64(@to_go) / exhaust).exp())).ceil())
+  used = min(needed, fuel)
+  gained = if needed <= fuel {
+    @to_go
+  } else {
+    whole((exhaust * (F64(mass) / F64(mass - fuel)).ln()).floor())
+  }
+
+  var owed = used
+  for edit piece in @pieces {
+    drawn = if piece.stage == stage { min(owed, piece.fuel) } else { 0 }
+    piece.fuel -= drawn
+    owed -= drawn
+  }
+
+  @burned += used
+  @to_go -= gained
+  "Stage {stage} burned {used.with_commas()} kg for {gained.with_commas()} m/s"
+}
+
+fn whole(number: F64) -> Int { number.to_int() else panic("it's out of range") }
+
+// Moves some of the ship's stages to another spot.
+fn Model.leave(edit self, spot: Str, is_leaving: fn(Int) -> Bool) -> Text? {
+  if not @ship().any(piece => is_leaving(piece.stage)) { return none }
+  for edit piece in @pieces {
+    if piece.spot == "ship" and is_leaving(piece.stage) { piece.spot = spot }
+  }
+
+  if @ship().any(piece => piece.part.kind is :cabin) { @ship_now() } else { none }
+}
+
+fn Model.ship_now(self) -> Text { "with stage {@ship()[0].stage} lowest" }
+
+fn Model.park(edit self, side: Str, stage: Int) -> Text? {
+  if @to_go > 0 or @is_home_again() or not @ship().any(piece => piece.stage == stage) {
+    return none
+  }
+
+  @leave(@place, other => if side == "above" { other > stage } else { other < stage })
+}
+
+fn Model.dock(edit self) -> Text? {
+  place = copy @place
+  if @to_go > 0 or @is_home_again() or not @pieces.any(piece => piece.spot == place) { return none }
+  for edit piece in @pieces {
+    if piece.spot == place { piece.spot = "ship" }
+  }
+
+  @ship_now()
+}
+
+fn Model.run(edit self, line: Str) -> Text? {
+  lowest = @ship()[0].stage
+  match line.words().list() {
+    ["drop"] => @leave("gone", stage => stage == lowest)
+    ["dock"] => @dock()
+    ["park", side, stage] => @park(side, try stage.to_int())
+    [maneuver] => @fly(maneuver)
+    else => none  // These try to change the design.
+  }
+}
+
+// A ship that can reach a moon, with a few parts thrown in anywhere.
+fn random_ship(edit rng: random.Rng) -> List<Part> {
+  var parts: List<Part> = [:roc, :roc, :tower, :tower, :tower, :separator]
+  parts.extend([:heron, :heron, :heron, :silo, :silo, :silo, :separator])
+  parts.extend([:heron, :barrel, :barrel, :pod, :separator, :wren, :drum, :separator])
+  parts.extend([:wren, :flask, :pod])
+  for _ in 0..rng.below(5) {
+    parts.insert(rng.below(parts.size + 1), Part.all[rng.below(Part.all.size)])
+  }
+
+  parts
+}
+
+// A stage with fuel is seldom dropped, or few missions would get anywhere.
+fn random_line(edit rng: random.Rng, model: Model) -> Text {
+  ship = model.ship()
+  is_dry = ship.all(piece => piece.stage != ship[0].stage or piece.fuel == 0)
+  match rng.below(40) {
+    0 => "drop"
+    1 => "add drum"
+    2..=4 => "park above {rng.below(8)}"
+    5..=7 => "park below {rng.below(8)}"
+    8..=19 => "dock"
+    else => if is_dry { "drop" } else { ["liftoff", "transfer", "land"][rng.below(3)] }
+  }
+}
+
+test "random missions agree with the model, and a refusal changes nothing" {
+  set_time_limit(120s)
+  var rng = random.new(1), visited = Set<Text>(), dockings = 0
+  for _ in 0..300 {
+    (parts, moon) = (random_ship(edit rng), Moon.all[rng.below(Moon.all.size)])
+    var model = Model(parts, moon)
+    var notebook =
+      notebook_after(["add {parts.map(part => part.name).join(" ")}", "mission {moon.name}"])
+    for _ in 0..80 {
+      line = random_line(edit rng, model)
+      var next = copy model
+      before = copy notebook
+      reply = say(edit notebook, line)
+      if next.run(line) is some(expected) {
+        expect reply.contains(expected)
+        model = next
+        if line == "dock" { dockings += 1 }
+        if model.to_go == 0 { visited.add("{model.maneuver} to {model.place}") }
+      } else {
+        expect reply.starts_with("Refused") and notebook == before
+      }
+
+      expect say(edit notebook, "debrief").contains(model.mass_budget())
+    }
+  }
+
+  // The missions finished all six legs, or the test would say little.
+  expect visited.count(leg => not leg.starts_with(" ")) == 6
+  expect dockings > 100
+}
+
+// What generated ships and commands can reach is shallow, but odd.
+type Step = burn | liftoff | land | transfer | drop | dock | park_above(u8) | park_below(u8)
+
+test "any ship can be shown, flown and debriefed" (
+  parts: List<Part>,
+  moon: Moon,
+  steps: List<Step>,
+) {
+  var notebook = notebook_after(["add pod"])
+  for part in parts { _ = say(edit notebook, "insert 1 {part.name}") }
+  expect say(edit notebook, "show").contains("To build it again")
+  expect say(edit notebook, "mission {moon.name}").starts_with("Mission to")
+  for step in steps {
+    _ = say(edit notebook, match step {
+      :park_above(number) => "park above {number}"
+      :park_below(number) => "park below {number}"
+      else => "{step.name}"
+    })
+
+    expect say(edit notebook, "show").contains(" burned = ")
+    expect say(edit notebook, "debrief").starts_with("Debriefing")
+  }
+}
