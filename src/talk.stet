@@ -13,6 +13,7 @@ pub const options: listener.Options = listener.Options {
   idle_timeout: 1h,  // A person is typing, and may stop to think.
   shutdown_timeout: 4s,
   files_per_connection: 0,
+  memory_per_connection: 64 << 10,
   limits: tasks.Limits { cpu: :per_slice(10s), memory: 4 << 20 },
 }
 
