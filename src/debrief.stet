@@ -52,7 +52,7 @@ fn verdict(mission: Mission) -> Text {
   shortfall = forecast.shortfall(mission)
     else return "Nothing has fallen short. The ship has what it takes to finish the trip."
   heading = if shortfall.is_ahead {
-    "The design will fall short, if you burn each stage dry and park nothing more."
+    "The design will fall short, if you fly on stage by stage and park nothing more."
   } else {
     "The design fell short."
   }

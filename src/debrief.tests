@@ -52,7 +52,8 @@ test "the debriefing says where the fuel will run out, and then that it did" {
     "From there, the rest of the trip takes 825 m/s.",
   ]
   ahead = verdict_after([pip_ship, "mission pip"])
-  expect ahead[0] == "The design will fall short, if you burn each stage dry and park nothing more."
+  expect ahead[0]
+    == "The design will fall short, if you fly on stage by stage and park nothing more."
   expect ahead[1..] == where_it_ends
 
   flown = verdict_after([
@@ -137,4 +138,16 @@ test "the forecast leaves dead weight parked" {
   expect say(edit notebook, "debrief").contains("Nothing has fallen short.")
   _ = say(edit notebook, "dock")
   expect say(edit notebook, "debrief").contains("The design will fall short")
+}
+
+test "a tug that's too weak to land is only blamed if there's no lander above it" {
+  tug =
+    "add roc roc roc tower tower tower tower tower separator heron heron heron heron silo silo silo"
+      + " separator moth barrel barrel separator"
+
+  // The lander's two stages give 3,094 and 3,674 of the 7,300 m/s that Gorm takes down and up.
+  expect verdict_after(["{tug} finch drum drum drum separator wren drum pod", "mission gorm"])[1]
+    == "The engines have no fuel for the last 532 m/s of the liftoff from Gorm."
+  expect verdict_after(["{tug} capsule", "mission gorm"])[1]
+    .starts_with("Stage 3 is too weak for the landing on Gorm")
 }

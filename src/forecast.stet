@@ -1,5 +1,5 @@
 // Finds where a design falls short, by flying a copy of the mission on to its end. It burns each
-// stage dry before it drops it, and parks nothing.
+// stage dry before it drops it, unless it's too weak to land on the moon, and parks nothing.
 import ./mission { Mission }
 import ./route { Leg, Moon, Place }
 
@@ -34,6 +34,7 @@ pub fn Shortfall.to_get_home(self, moon: Moon) -> Int {
 
 fn fly_on(take mission: Mission, dock_at: [Place]) -> Shortfall? {
   burns_flown = mission.burns.size
+  var too_weak_to_land: Shortfall? = none
   loop {
     (leg, to_go) = try mission.position.next_leg(mission.moon)
     if leg is :inbound | :reentry
@@ -43,9 +44,15 @@ fn fly_on(take mission: Mission, dock_at: [Place]) -> Shortfall? {
       mission.dock() catch _ { panic("something is parked where the ship is") }
     }
 
-    if burn_or_drop(edit mission) is some(cause) {
-      return Shortfall { leg, to_go, cause, is_ahead: mission.burns.size > burns_flown }
-    }
+    cause = burn_or_drop(edit mission) else continue
+    shortfall = Shortfall { leg, to_go, cause, is_ahead: mission.burns.size > burns_flown }
+    if leg is not :descent { return shortfall }
+
+    // A weak stage may be a tug that was never meant to land. It's only to blame if the stages
+    // above it can't land either.
+    if cause is :out_of_fuel or not mission.can_drop() { return too_weak_to_land else shortfall }
+    too_weak_to_land = too_weak_to_land else shortfall
+    _ = mission.drop() catch _ { panic("there's a cabin above it") }
   }
 }
 
