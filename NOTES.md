@@ -13,3 +13,17 @@
 5. I never get more speed from my fuel than the rocket equation gives.
 6. I can only rejoin a lander at the place where I left it.
 7. A command that's refused changes nothing.
+
+## Other rules
+- A separator belongs to the stage below it, and falls away with that stage. Stages are numbered from the ground up, and keep their numbers all through a mission.
+- Only the lowest attached stage fires. All of its engines burn together, and share all of its tanks.
+- A mission needs a cabin, and `drop` and `park` are refused if they'd leave the ship without one.
+- Each maneuver costs a fixed speed change, which `moons` lists, whatever the ship's thrust. Home's air and parachutes do most of the braking on the way back, so landing there needs no particular thrust.
+- Fuel is burned in whole kilograms, rounded up, and a stage that runs dry is credited with whole m/s, rounded down.
+- A maneuver that's unfinished has to be finished before another one, and before `park` or `dock`. Stages can be dropped meanwhile.
+- A ship may turn back from either orbit, and may land on its moon more than once. Once it lands at home, it can't fly, park or dock again in that mission.
+- Stages can be parked in several places at once. Docking costs no fuel, moves none, and puts the stages back in the design's order.
+- Before a mission is over, the debriefing flies a copy of it to the end. That burns each stage dry and drops it, drops a stage that's too weak to land on the moon, and parks nothing. On the way home it docks with what's in orbit, if that helps.
+- Capitals, extra spaces and blank lines don't matter. A line that isn't a command is refused, and the connection stays open.
+- A ship has 200 parts at most, and a line has 4,096 characters of plain ASCII at most.
+- The server hangs up after an hour of silence. Then, and when it shuts down, it first sends the line that builds the ship again.

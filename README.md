@@ -1,2 +1,71 @@
 # Rocket Staging Notebook
-A TCP server where you stack a spaceship, then walk it through a mission's burns to learn where the fuel runs out.
+Could your spaceship reach a moon and come home? This is a TCP server where you stack a ship from a made-up catalog, then walk it through a mission's burns to learn where the fuel runs out.
+
+    stet build
+    tmp/main --listen 127.0.0.1:9000
+
+Then, in another terminal, run `nc 127.0.0.1 9000`. Each connection has a notebook of its own. Nothing is saved, so `show` and `quit` give you a line that builds your ship again.
+
+## A first flight
+Type these lines. Parts are stacked from the ground up, and a separator ends a stage.
+
+    add condor silo silo separator
+    add heron barrel barrel separator
+    add wren drum pod
+    show
+    mission pip
+    liftoff
+    drop
+    burn
+    transfer
+    drop
+    burn
+    land
+    liftoff
+    debrief
+
+The debriefing lists each burn, and ends like this:
+
+    stage    supplied  fuel left  where
+        3   3,674 m/s       0 kg  attached
+        2   5,878 m/s       0 kg  dropped
+        1   3,823 m/s       0 kg  dropped
+      all  13,375 m/s
+
+    1,210 attached + 0 parked + 15,500 dropped + 138,750 burned = 155,460 kg
+
+    The design fell short.
+    The engines have no fuel for the last 325 m/s of the liftoff from Pip.
+    From there, the rest of the trip takes 825 m/s.
+
+Type `workshop`, `insert 7 barrel` and `insert 2 silo`, and that ship can make it. Luma is harder, and Gorm is harder still.
+
+## Commands
+| Mode | Command | What it does |
+|-|-|-|
+| Workshop | `add PART...` | Stacks parts on top, lowest first |
+| | `insert SLOT PART...`, `remove SLOT`, `clear` | Edits the stack. `show` numbers the slots |
+| | `mission MOON` | Takes the ship to the launch pad |
+| Mission | `liftoff`, `transfer`, `land` | Fires the lowest stage until the maneuver is done or the stage is dry |
+| | `burn` | Carries on with a maneuver, or starts the round trip's next one |
+| | `drop` | Lets go of the lowest stage for good |
+| | `park above STAGE`, `park below STAGE` | Leaves the stages on that side where the ship is, such as a lander or its mother ship |
+| | `dock` | Rejoins the stages that are parked where the ship is |
+| | `debrief` | Shows what each stage supplied, and where the design fell short or will |
+| | `workshop` | Ends the mission, and gives the design back with full tanks |
+| Either | `show`, `catalog`, `moons`, `help`, `quit` | |
+
+A request is one line. The greeting and each reply end with the prompt `workshop> ` or `mission> `, with no newline, and a refusal begins with `Refused: `. NOTES.md has the finer rules.
+
+## What's proved
+- Attached, parked, dropped and burned mass always add up to the launch mass, which is the mass of the design's parts.
+- An engine never draws fuel across a separator. A burn takes fuel only from the lowest attached stage, which has to have an engine of its own.
+- A ship whose lowest stage has fuel lifts off, from home or from a moon, exactly when that stage's thrust exceeds the ship's weight there.
+- No command changes the design or a stage's parts during a mission.
+- Docking brings back exactly the stages that were parked at that place, with the fuel that they had.
+- The ship that you fly always has a cabin.
+- A command that's refused changes nothing.
+- A burn gives no more speed than the program's rocket equation says. That equation's floating-point arithmetic, and the exhaust speed of a stage's engines together, are only tested.
+
+## What's only tested
+Random missions are checked against a plain model. That covers the fuel and speed of each burn, which maneuver leads where, the thrust needed after leaving the ground, and when `drop`, `park` and `dock` are allowed. Example tests cover the parsing, the wording and figures of the replies, the debriefing's forecast, and connections.
