@@ -32,7 +32,11 @@ pub fn burn(exhaust_speed: Int, mass: Int, fuel: Int, wanted: Int) -> Outcome {
   var too_little = 0, enough = fuel
   while enough - too_little > 1 {
     invariant 0 <= too_little < enough <= fuel
+
+    // The answer is above `too_little`, and no more than `enough`.
     invariant speed_change(exhaust_speed, mass, enough) >= wanted
+
+    // No fuel at all is too little, though that's never worked out.
     invariant too_little == 0 or speed_change(exhaust_speed, mass, too_little) < wanted
 
     middle = too_little + (enough - too_little) / 2
