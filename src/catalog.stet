@@ -35,3 +35,24 @@ claim every part: Part {
 
 // A part's mass with its tank full.
 pub fn Part.mass(self) -> Int { @dry_mass + @fuel }
+
+// In this many seconds, every engine burns a whole number of kilograms.
+pub const trial_seconds = shortest_whole_trial()
+
+fn shortest_whole_trial() -> Int {
+  var seconds = 1
+  for engine in Part.all.filter(part => part.kind is :engine) {
+    seconds *= engine.exhaust_speed / engine.exhaust_speed.gcd(engine.thrust * seconds)
+  }
+
+  seconds
+}
+
+// The kilograms that a part burns in `trial_seconds`.
+pub fn Part.trial_fuel(self) -> Int {
+  // Nothing is rounded: its exhaust carries off just the momentum that its thrust gives.
+  claim result * @exhaust_speed == @thrust * trial_seconds
+  claim if @kind is :engine { result > 0 } else { result == 0 }
+
+  if @kind is :engine { @thrust * trial_seconds / @exhaust_speed } else { 0 }
+}

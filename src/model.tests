@@ -77,7 +77,7 @@ fn Model.fly(edit self, maneuver: Str) -> Text? {
   if is_low and thrust * 100 <= mass * @gravity { return none }
 
   flow = engines.sum(engine => F64(engine.part.thrust) / F64(engine.part.exhaust_speed))
-  exhaust = (F64(thrust) / flow).round()
+  exhaust = F64(thrust) / flow
   needed = whole((F64(mass) * (1.0 - (-F64(@to_go) / exhaust).exp())).ceil())
   used = min(needed, fuel)
   gained = if needed <= fuel {

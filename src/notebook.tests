@@ -127,6 +127,14 @@ test "a burn says what it took, what it gave and what's left to do" {
     == "Refused: stage 1 has no fuel, and can't draw any across a separator."
 }
 
+test "mixed engines give no more than the rocket equation does" {
+  // Their exhaust speed is 4,161.64 m/s, which gives 9,273.37 m/s. Rounded, it gave 9,274.
+  var notebook = notebook_after(["add wren heron silo pod"])
+  expect say(edit notebook, "show").contains("616,000 N     9,273 m/s")
+  _ = say(edit notebook, "mission pip")
+  expect say(edit notebook, "liftoff").starts_with("Stage 1 burned 56,000 kg for 9,273 m/s")
+}
+
 test "a dropped stage takes its fuel with it" {
   var notebook = notebook_after(["add wren flask separator finch drum pod", "mission pip"])
   expect say(edit notebook, "drop")

@@ -1,20 +1,25 @@
 // The rocket equation. Masses are whole kilograms, so that they add up exactly, and speeds are
 // whole meters per second.
 
+// The newton seconds that engines give for some kilograms of fuel. It's kept as a fraction, since
+// that of mixed engines isn't a whole number of m/s.
+pub data ExhaustSpeed { impulse: Int, fuel: Int } where impulse > 0 and fuel > 0
+
 // The speed change that a ship of `mass` gets by burning `fuel`, rounded down.
-pub fn speed_change(exhaust_speed: Int, mass: Int, fuel: Int) -> Size {
-  require exhaust_speed > 0 and 0 <= fuel < mass
+pub fn speed_change(exhaust_speed: ExhaustSpeed, mass: Int, fuel: Int) -> Size {
+  require 0 <= fuel < mass
 
   mass_ratio = F64(mass) / F64(mass - fuel)
-  (F64(exhaust_speed) * mass_ratio.ln()).floor().to_int(0) else panic("the ratio is at least 1")
+  meters_per_second = F64(exhaust_speed.impulse) / F64(exhaust_speed.fuel)
+  (meters_per_second * mass_ratio.ln()).floor().to_int(0) else panic("the ratio is at least 1")
 }
 
 pub data Outcome { fuel_used: Int, speed_change: Int }
 
 // Burns the least fuel that gives the speed change that's wanted, or all of it if that isn't
 // enough.
-pub fn burn(exhaust_speed: Int, mass: Int, fuel: Int, wanted: Int) -> Outcome {
-  require exhaust_speed > 0 and 0 < fuel < mass and wanted > 0
+pub fn burn(exhaust_speed: ExhaustSpeed, mass: Int, fuel: Int, wanted: Int) -> Outcome {
+  require 0 < fuel < mass and wanted > 0
   claim 0 < result.fuel_used <= fuel
   claim result.speed_change == min(wanted, speed_change(exhaust_speed, mass, result.fuel_used))
   claim if result.speed_change < wanted { result.fuel_used == fuel }

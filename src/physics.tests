@@ -1,32 +1,39 @@
+fn exactly(meters_per_second: Int) -> ExhaustSpeed {
+  ExhaustSpeed { impulse: meters_per_second, fuel: 1 }
+}
+
 // These were worked out on a calculator: 3,000 ln 2 is 2,079.4, and 4,200 ln 10 is 9,670.9.
-expect speed_change(3_000, 10_000, 5_000) == 2_079
-expect speed_change(4_200, 50_000_000, 45_000_000) == 9_670
-expect speed_change(3_000, 10_000, 0) == 0
-expect speed_change(8_000, 50_000_000, 1) == 0
+expect speed_change(exactly(3_000), 10_000, 5_000) == 2_079
+expect speed_change(exactly(4_200), 50_000_000, 45_000_000) == 9_670
+expect speed_change(exactly(3_000), 10_000, 0) == 0
+expect speed_change(exactly(8_000), 50_000_000, 1) == 0
 
 expect weight(1_000, 981) == 9_810
 
 test "a burn stops when it has given enough, or when the tank is dry" {
   // 10,000 (1 - exp(-1,000 / 3,000)) is 2,834.7.
-  expect burn(3_000, 10_000, 5_000, 1_000) == Outcome { fuel_used: 2_835, speed_change: 1_000 }
-  expect burn(3_000, 10_000, 2_835, 1_000) == Outcome { fuel_used: 2_835, speed_change: 1_000 }
-  expect burn(3_000, 10_000, 2_834, 1_000) == Outcome { fuel_used: 2_834, speed_change: 999 }
-  expect burn(8_000, 1_000, 500, 1) == Outcome { fuel_used: 1, speed_change: 1 }
+  expect burn(exactly(3_000), 10_000, 5_000, 1_000)
+    == Outcome { fuel_used: 2_835, speed_change: 1_000 }
+  expect burn(exactly(3_000), 10_000, 2_835, 1_000)
+    == Outcome { fuel_used: 2_835, speed_change: 1_000 }
+  expect burn(exactly(3_000), 10_000, 2_834, 1_000)
+    == Outcome { fuel_used: 2_834, speed_change: 999 }
+  expect burn(exactly(8_000), 1_000, 500, 1) == Outcome { fuel_used: 1, speed_change: 1 }
 }
 
-type ExhaustSpeed = Int where 2_900 <= it <= 8_000
+type EngineSpeed = Int where 2_900 <= it <= 8_000
 type Mass = Int where 1 <= it <= 25_000_000
 type Wanted = Int where 1 <= it <= 9_400
 
 test "a burn agrees with the rocket equation, solved for the fuel" (
-  exhaust_speed: ExhaustSpeed,
+  exhaust_speed: EngineSpeed,
   dry_mass: Mass,
   fuel: Mass,
   wanted: Wanted,
 ) {
   mass = dry_mass + fuel
   needed = F64(mass) * (1.0 - (-F64(wanted) / F64(exhaust_speed)).exp())
-  outcome = burn(exhaust_speed, mass, fuel, wanted)
+  outcome = burn(exactly(exhaust_speed), mass, fuel, wanted)
   expect F64(outcome.fuel_used) == min(needed.ceil(), F64(fuel))
   expect (outcome.speed_change == wanted) == (needed <= F64(fuel))
 }

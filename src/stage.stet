@@ -1,5 +1,6 @@
 // A stage is the parts between two separators. Its engines burn together, and share its tanks.
 import ./catalog { Part }
+import ./physics { ExhaustSpeed }
 import ./route { Place }
 
 pub type Whereabouts = attached | parked(Place) | dropped
@@ -66,12 +67,28 @@ pub fn Stage.can_fire(self) -> Bool { @fuel > 0 and @thrust() > 0 }
 pub fn Stage.has_cabin(self) -> Bool { @parts.any(part => part.kind is :cabin) }
 
 // The exhaust speed of all the engines together, which is their thrust divided by the fuel that
-// they use each second, to the nearest m/s. It's none if the stage has no engine.
-pub fn Stage.exhaust_speed(self) -> Int? {
-  engines = @parts.filter(part => part.kind is :engine)
-  if engines.is_empty() { return none }
-  flow = engines.sum(engine => F64(engine.thrust) / F64(engine.exhaust_speed))
-  (F64(@thrust()) / flow).round().to_int(1) else panic("it lies between the engines' own speeds")
+// they use each second. It's none if the stage has no engine.
+pub fn Stage.exhaust_speed(self) -> ExhaustSpeed? {
+  claim (result is not none) == @parts.any(part => part.kind is :engine)
+  claim if result is some(speed) {
+    speed.impulse == @parts.sum(part => part.thrust) * catalog.trial_seconds
+      and speed.fuel == @parts.sum(part => part.trial_fuel())
+  }
+
+  if not @parts.any(part => part.kind is :engine) { return none }
+  ExhaustSpeed {
+    impulse: @thrust() * catalog.trial_seconds,
+    fuel: @parts.sum(part => part.trial_fuel()),
+  }
+}
+
+// Mixing engines never beats the best of them.
+pub proof fn mixing_gains_nothing(stage: Stage, best: Int) {
+  require every part in stage.parts { part.exhaust_speed <= best }
+  claim if stage.exhaust_speed() is some(speed) { speed.impulse <= best * speed.fuel }
+
+  // It holds of each part, and so of their sum.
+  sum_le(stage.parts, part => part.thrust * catalog.trial_seconds, part => best * part.trial_fuel())
 }
 
 pub fn Stage.draw_fuel(edit self, amount: Int) {
