@@ -19,7 +19,7 @@
 - Only the lowest attached stage fires. All of its engines burn together, and share all of its tanks.
 - A mission needs a cabin, and `drop` and `park` are refused if they'd leave the ship without one.
 - Each maneuver costs a fixed speed change, which `moons` lists, whatever the ship's thrust. Home's air and parachutes do most of the braking on the way back, so landing there needs no particular thrust.
-- Fuel is burned in whole kilograms, rounded up, and a stage that runs dry is credited with whole m/s, rounded down.
+- Fuel is burned in whole kilograms, rounded up, and a stage that runs dry is credited with whole m/s, rounded down. The exhaust speed of mixed engines isn't rounded, and a speed that's less than a billionth of a m/s over a whole number counts as under it.
 - A maneuver that's unfinished has to be finished before another one, and before `park` or `dock`. Stages can be dropped meanwhile.
 - A ship may turn back from either orbit, and may land on its moon more than once. Once it lands at home, it can't fly, park or dock again in that mission.
 - Stages can be parked in several places at once. Docking costs no fuel, moves none, and puts the stages back in the design's order.

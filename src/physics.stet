@@ -5,13 +5,18 @@
 // that of mixed engines isn't a whole number of m/s.
 pub data ExhaustSpeed { impulse: Int, fuel: Int } where impulse > 0 and fuel > 0
 
+// Floats may put a speed change just over a whole number that it's really just under. They're off
+// by less than 1e-10 m/s for any ship, so this much is taken off before it's rounded down.
+const rounding_margin = 1e-9
+
 // The speed change that a ship of `mass` gets by burning `fuel`, rounded down.
 pub fn speed_change(exhaust_speed: ExhaustSpeed, mass: Int, fuel: Int) -> Size {
   require 0 <= fuel < mass
 
   mass_ratio = F64(mass) / F64(mass - fuel)
   meters_per_second = F64(exhaust_speed.impulse) / F64(exhaust_speed.fuel)
-  (meters_per_second * mass_ratio.ln()).floor().to_int(0) else panic("the ratio is at least 1")
+  speed = max(meters_per_second * mass_ratio.ln() - rounding_margin, 0.0)
+  speed.floor().to_int(0) else panic("the logarithm of a ratio of Ints is small")
 }
 
 pub data Outcome { fuel_used: Int, speed_change: Int }

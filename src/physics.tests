@@ -8,6 +8,11 @@ expect speed_change(exactly(4_200), 50_000_000, 45_000_000) == 9_670
 expect speed_change(exactly(3_000), 10_000, 0) == 0
 expect speed_change(exactly(8_000), 50_000_000, 1) == 0
 
+// To 60 digits, each of these is less than 1e-12 m/s short of a whole number, which floats gave.
+expect speed_change(exactly(3_000), 23_997_952, 8_177_527) == 1_249
+expect speed_change(exactly(4_200), 10_706_483, 972_615) == 399
+expect speed_change(exactly(8_000), 49_172_661, 32_906_486) == 8_849
+
 expect weight(1_000, 981) == 9_810
 
 test "a burn stops when it has given enough, or when the tank is dry" {
@@ -32,7 +37,8 @@ test "a burn agrees with the rocket equation, solved for the fuel" (
   wanted: Wanted,
 ) {
   mass = dry_mass + fuel
-  needed = F64(mass) * (1.0 - (-F64(wanted) / F64(exhaust_speed)).exp())
+  with_margin = F64(wanted) + 1e-9
+  needed = F64(mass) * (1.0 - (-with_margin / F64(exhaust_speed)).exp())
   outcome = burn(exactly(exhaust_speed), mass, fuel, wanted)
   expect F64(outcome.fuel_used) == min(needed.ceil(), F64(fuel))
   expect (outcome.speed_change == wanted) == (needed <= F64(fuel))
