@@ -24,8 +24,13 @@ pub type Mission {
     stage.fuel + @burns.sum(burn => if burn.stage == index { burn.fuel_used } else { 0 })
       == stage.parts.sum(part => part.fuel)
   }
+  // **Distance.** The ship got where it is leg by leg, and its burns paid for every m/s of the way.
+  claim is_unbroken(@burns, @moon)
+  claim @position.leg() == @burns.last()?.leg and @position.to_go() == still_owed(@burns, @moon)
   // **Crew.** The ship that's flown always has a cabin.
   claim @stages.any(stage => stage.is_attached() and stage.has_cabin())
+  // **Destination.** Its gravity and distance stay the same all through the mission.
+  claim every method { @moon == old @moon }
   // **Parts.** Each stage keeps the parts that it was launched with.
   claim every method {
     @launch_mass == old @launch_mass
@@ -33,10 +38,33 @@ pub type Mission {
       and every index, stage in @stages { stage.parts == (old @stages)[index].parts }
   }
 
+// The speed change that these burns leave missing from the last one's leg.
+spec fn still_owed(burns: [Burn], moon: Moon) -> Int {
+  last = burns.last() else return 0
+  owed = still_owed(burns[..burns.size - 1], moon)
+  (if owed == 0 { last.leg.cost(moon) } else { owed }) - last.speed_change
+}
+
+// Whether each burn carries on with an unfinished leg, or else starts one from where the ship is.
+spec fn is_unbroken(burns: [Burn], moon: Moon) -> Bool {
+  last = burns.last() else return true
+  earlier = burns[..burns.size - 1]
+  previous = earlier.last() else return last.leg.from is :home
+  is_unbroken(earlier, moon)
+    and if still_owed(earlier, moon) == 0 {
+      last.leg.from == previous.leg.to
+    } else {
+      last.leg == previous.leg
+    }
+}
+
 pub fn Mission.new(design: Design, moon: Moon) -> Mission {
   claim succeeds == design.parts.any(part => part.kind is :cabin)
   claim if succeeds { result.launch_mass == design.parts.sum(part => part.mass()) }
   claim if succeeds { result.stages.flat_map(stage => stage.parts) == design.parts }
+  claim if succeeds {
+    result.moon == moon and result.position is :on_pad and result.burns == []
+  }
 
   if not design.parts.any(part => part.kind is :cabin) { fail Refusal.no_cabin }
   Mission { moon, launch_mass: design.mass(), stages: stage.split(design.parts) }
@@ -109,6 +137,24 @@ pub fn Mission.fly(edit self, maneuver: Maneuver) -> Burn {
   // **Speed.** A burn never gives more than the rocket equation does.
   claim if succeeds and firing.exhaust_speed() is some(exhaust) {
     result.speed_change <= physics.speed_change(exhaust, mass_before, result.fuel_used)
+  }
+
+  // **Distance.** The burn is recorded, and takes the ship just as far as the speed that it gave.
+  // It only stops short when the stage is dry.
+  claim if succeeds {
+    result.leg.maneuver == maneuver
+      and @burns == old @burns + [result]
+      and @position.leg() == result.leg
+      and (@position is :after(_) or @stages[lowest].fuel == 0)
+  }
+
+  claim if succeeds {
+    if old @position is :underway(unfinished, owed) {
+      result.leg == unfinished and result.speed_change + @position.to_go() == owed
+    } else {
+      result.leg.from == old @position.place()
+        and result.speed_change + @position.to_go() == result.leg.cost(@moon)
+    }
   }
 
   (leg, to_go) = @position.leg_for(maneuver, @moon)

@@ -6,8 +6,15 @@ fn mission_with(parts: [Part], moon: Moon = :luma) -> Mission {
   Mission(design, moon)
 }
 
-// Skips the flight there, so that a test needs only a small ship.
-fn Mission.jump_to(edit self, position: Position) { @position = position }
+// Flies on along the round trip by burns that take no fuel, so that a test needs only a small ship.
+fn Mission.jump_to(edit self, position: Position) {
+  while @position != position {
+    (leg, to_go) = @position.next_leg(@moon) else panic("the position is ahead of the ship")
+    left = if position is :underway(last_leg, rest) and last_leg == leg { rest } else { 0 }
+    @burns.push(Burn { leg, stage: 0, fuel_used: 0, speed_change: to_go - left })
+    @position = if left > 0 { position } else { :after(leg) }
+  }
+}
 
 test "a stage that runs dry leaves its maneuver unfinished" {
   var mission = mission_with([:heron, :barrel, :pod])
@@ -18,6 +25,15 @@ test "a stage that runs dry leaves its maneuver unfinished" {
   expect mission.fly(:transfer) fails :unfinished("liftoff from home")
   expect mission.mass_budget()
     == MassBudget { attached: 3_700, parked: 0, dropped: 0, burned: 12_000 }
+}
+
+test "a stage that ends 1 m/s short doesn't finish the maneuver" {
+  for (to_go, end) in [(6_070, Position.after(:launch)), (6_071, Position.underway(:launch, 1))] {
+    var mission = mission_with([:heron, :barrel, :pod])
+    mission.jump_to(:underway(:launch, to_go))
+    expect mission.fly(:liftoff).speed_change == 6_070
+    expect mission.position == end
+  }
 }
 
 test "a maneuver has to suit the place" {

@@ -89,6 +89,19 @@ pub fn Position.place(self) -> Place? {
   }
 }
 
+// The leg that the ship is on, or has just finished.
+pub spec fn Position.leg(self) -> Leg? {
+  match self {
+    :on_pad => none
+    :underway(leg, _) | :after(leg) => leg
+  }
+}
+
+// The speed change that's still missing from that leg.
+pub spec fn Position.to_go(self) -> Int {
+  if self is :underway(_, to_go) { to_go } else { 0 }
+}
+
 // The leg that a round trip goes on with, and what's left of it. It's none once the ship is home.
 pub fn Position.next_leg(self, moon: Moon) -> (Leg, ToGo)? {
   next: Leg = match self {
