@@ -37,6 +37,24 @@ pub type Mission {
       and @stages.size == old @stages.size
       and every index, stage in @stages { stage.parts == (old @stages)[index].parts }
   }
+  // **Landers.** No stage comes back from being dropped, or is rejoined anywhere but where it was
+  // left.
+  claim every method {
+    every index, before in old @stages {
+      may_become(before, @stages[index], old @position, @position)
+    }
+  }
+
+// What can happen to a stage while the ship goes from one position to another, or stays put.
+spec fn may_become(before: Stage, after: Stage, from: Position, to: Position) -> Bool {
+  here = if from == to { from.place() } else { none }
+  match (before.whereabouts, after.whereabouts) {
+    (:attached, :attached | :dropped) => true
+    (:attached, :parked(place)) | (:parked(place), :attached) =>
+      place == here and after.fuel == before.fuel
+    else => after == before
+  }
+}
 
 // The speed change that these burns leave missing from the last one's leg.
 spec fn still_owed(burns: [Burn], moon: Moon) -> Int {
@@ -206,17 +224,27 @@ pub fn Mission.can_drop(self) -> Bool { carries_cabin(@stages[@lowest_stage() + 
 
 pub type Side = above | below
 
+// Whether the stage with this number is on that side of the other.
+spec fn Side.has(self, number: Int, other: Int) -> Bool {
+  if self is :above { number > other } else { number < other }
+}
+
 // Leaves the attached stages on one side of a stage where the ship is, and flies on with the rest.
 pub fn Mission.park(edit self, side: Side, stage_number: Int) {
   claim if fails { self == old self }
   claim @position == old @position
 
-  // A stage that's parked stays where the ship is, with its fuel.
-  claim every index, stage in @stages {
-    stage == (old @stages)[index]
-      or (stage.whereabouts is :parked(place)
-        and place == @position.place()
-        and stage.fuel == (old @stages)[index].fuel)
+  // It parks just the attached stages on that side, where the ship is, with their fuel.
+  claim if succeeds {
+    every index, before in old @stages {
+      if before.is_attached() and side.has(index + 1, stage_number) {
+        @stages[index].whereabouts is :parked(place)
+          and place == @position.place()
+          and @stages[index].fuel == before.fuel
+      } else {
+        @stages[index] == before
+      }
+    }
   }
 
   place = @position.starting_place(@moon)
@@ -246,6 +274,12 @@ pub fn Mission.park(edit self, side: Side, stage_number: Int) {
 pub fn Mission.dock(edit self) {
   claim if fails { self == old self }
   claim @position == old @position
+
+  // What was left here can always be rejoined, until the crew is home.
+  claim succeeds
+    == (old @position is not :after(:reentry) and any stage in old @stages {
+      stage.whereabouts is :parked(place) and place == old @position.place()
+    })
 
   // **Docking.** It gets back exactly the stages that were left here, with the fuel that they had.
   claim if succeeds {

@@ -182,3 +182,13 @@ test "docking doesn't bring back a stage that was dropped, or one that's parked 
   expect mission.stages.map(stage => stage.whereabouts)
     == [:dropped, :attached, :attached, :parked(:home)]
 }
+
+test "parking leaves alone a stage that was dropped, or that's parked somewhere else" {
+  var mission = mission_with([:drum, :separator, :drum, :separator, :drum, :separator, :pod])
+  _ = mission.drop()
+  mission.park(:below, 3)
+  mission.jump_to(:after(:launch))
+  mission.park(:below, 4)
+  expect mission.stages.map(stage => stage.whereabouts)
+    == [:dropped, :parked(:home), :parked(:home_orbit), :attached]
+}
