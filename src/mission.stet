@@ -37,6 +37,25 @@ pub type Mission {
       and @stages.size == old @stages.size
       and every index, stage in @stages { stage.parts == (old @stages)[index].parts }
   }
+  // **Speed.** A method adds one burn at most, which never gives more than the rocket equation
+  // does.
+  claim every pub method {
+    @burns == old @burns
+      or (@burns.last() is some(burn)
+        and @burns == old @burns + [burn]
+        and burn.stage == old @lowest_stage()
+        and (old @stages)[burn.stage].exhaust_speed() is some(exhaust)
+        and burn.speed_change
+          <= physics.speed_change(exhaust, old @exact_attached_mass(), burn.fuel_used))
+  }
+  // **Liftoff.** The ship stays on the ground unless its thrust exceeds its weight there.
+  claim every pub method {
+    if @position != old @position and old @position.place() is some(:home | :moon) {
+      100 * (old @stages)[old @lowest_stage()].parts.sum(part => part.thrust)
+        > old @exact_attached_mass()
+          * if old @position.place() == :home { route.home_gravity } else { @moon.gravity }
+    }
+  }
   // **Landers.** No stage comes back from being dropped, or is rejoined anywhere but where it was
   // left.
   claim every method {
@@ -150,11 +169,6 @@ pub fn Mission.fly(edit self, maneuver: Maneuver) -> Burn {
 
   claim if old @position is :after(:descent) {
     succeeds == (can_lift_off and 100 * thrust > mass_before * @moon.gravity)
-  }
-
-  // **Speed.** A burn never gives more than the rocket equation does.
-  claim if succeeds and firing.exhaust_speed() is some(exhaust) {
-    result.speed_change <= physics.speed_change(exhaust, mass_before, result.fuel_used)
   }
 
   // **Distance.** The burn is recorded, and takes the ship just as far as the speed that it gave.
