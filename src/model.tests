@@ -3,6 +3,7 @@
 // and the moons' numbers from the program.
 import random
 import ./catalog { Part }
+import ./notebook { Notebook }
 import ./route { Moon }
 import ./transcript { notebook_after, say }
 
@@ -17,6 +18,7 @@ type Model {
   to_go: Int = 0,
   gravity: Int = 0,  // Of the world that the maneuver has to hold the ship up against.
   burned: Int = 0,
+  supplied: Map<Int, Int> = Map(),  // The speed change so far, by stage.
 }
 
 fn Model.new(parts: [Part], moon: Moon) -> Model {
@@ -48,24 +50,85 @@ fn Model.mass_budget(self) -> Text {
 
 fn Model.is_home_again(self) -> Bool { @place == "home" and @to_go == 0 and @burned > 0 }
 
+// What `burn` stands for. Which way a round trip leaves an orbit depends on how it got there.
+fn Model.next_maneuver(self) -> Text {
+  if @to_go > 0 { return @maneuver }
+  if @place is "home" | "moon" { return "liftoff" }
+  if @maneuver == "liftoff" { "transfer" } else { "land" }
+}
+
+// Returns none if the maneuver makes no sense here.
+fn Model.started(self, maneuver: Str) -> Model? {
+  if @is_home_again() or (@to_go > 0 and maneuver != @maneuver) { return none }
+  if @to_go > 0 { return self }
+  plan: (Str, Int, Int) = match (@place[..], maneuver) {
+    ("home", "liftoff") => ("home orbit", 9_400, 981)
+    ("home orbit", "land") => ("home", 100, 0)
+    ("home orbit", "transfer") => ("moon orbit", @moon.outbound, 0)
+    ("moon orbit", "transfer") => ("home orbit", @moon.inbound, 0)
+    ("moon orbit", "land") => ("moon", @moon.descent, @moon.gravity)
+    ("moon", "liftoff") => ("moon orbit", @moon.ascent, @moon.gravity)
+    else => return none
+  }
+
+  Model { ..self, place: plan.0, maneuver, cost: plan.1, to_go: plan.1, gravity: plan.2 }
+}
+
+// The maneuver that's under way, in the replies' words.
+fn Model.title(self) -> Text {
+  match (@maneuver[..], @place[..]) {
+    ("liftoff", "home orbit") => "liftoff from home"
+    ("liftoff", _) => "liftoff from {@moon.title}"
+    ("transfer", "home orbit") => "transfer home"
+    ("transfer", _) => "transfer to {@moon.title}"
+    (_, "home") => "landing at home"
+    else => "landing on {@moon.title}"
+  }
+}
+
+fn Model.phrase(self, spot: Str) -> Text {
+  match spot {
+    "home" => "on the ground at home"
+    "home orbit" => "in home orbit"
+    "moon orbit" => "in orbit around {@moon.title}"
+    else => "on {@moon.title}"
+  }
+}
+
+// How far the ship has got.
+fn Model.situation(self) -> Text {
+  next = @started(@next_maneuver()) else return "The crew is home."
+  if @to_go > 0 {
+    return "The {@title()} has {@to_go.with_commas()} m/s to go."
+  }
+
+  "The ship is {@phrase(@place)}. Next is '{next.maneuver}', which takes {next.cost.with_commas()} m/s."
+}
+
+// The debriefing's table of stages, with single spaces between its columns.
+fn Model.stage_table(self) -> Text {
+  var rows = ""
+  for pieces in reverse @pieces.chunks_by(piece => piece.stage) {
+    Piece { stage, spot, .. } = pieces[0]
+    has_engine = pieces.any(piece => piece.part.kind is :engine)
+    speed = "{(@supplied.get(stage) else 0).with_commas()} m/s"
+    fuel = pieces.sum(piece => piece.fuel).with_commas()
+    whereabouts: Text = match spot[..] {
+      "ship" => "attached"
+      "gone" => "dropped"
+      else => "parked {@phrase(spot)}"
+    }
+
+    rows.add("{stage} {if has_engine { speed[..] } else { "no engine" }} {fuel} kg {whereabouts} ")
+  }
+
+  "{rows}all {@supplied.values().sum().with_commas()} m/s"
+}
+
 // Each of the methods below returns none if the rules refuse it, or else a part of the reply.
 
 fn Model.fly(edit self, maneuver: Str) -> Text? {
-  if @is_home_again() or (@to_go > 0 and maneuver != @maneuver) { return none }
-  if @to_go == 0 {
-    plan: (Str, Int, Int) = match (@place[..], maneuver) {
-      ("home", "liftoff") => ("home orbit", 9_400, 981)
-      ("home orbit", "land") => ("home", 100, 0)
-      ("home orbit", "transfer") => ("moon orbit", @moon.outbound, 0)
-      ("moon orbit", "transfer") => ("home orbit", @moon.inbound, 0)
-      ("moon orbit", "land") => ("moon", @moon.descent, @moon.gravity)
-      ("moon", "liftoff") => ("moon orbit", @moon.ascent, @moon.gravity)
-      else => return none
-    }
-
-    self = Model { ..self, place: plan.0, maneuver, cost: plan.1, to_go: plan.1, gravity: plan.2 }
-  }
-
+  self = try @started(maneuver)
   stage = @ship()[0].stage
   engines = @ship().filter(piece => piece.stage == stage and piece.part.kind is :engine)
   fuel = @ship().filter(piece => piece.stage == stage).sum(piece => piece.fuel)
@@ -95,6 +158,7 @@ fn Model.fly(edit self, maneuver: Str) -> Text? {
 
   @burned += used
   @to_go -= gained
+  @supplied.get_or_insert(stage, 0) += gained
   "Stage {stage} burned {used.with_commas()} kg for {gained.with_commas()} m/s"
 }
 
@@ -135,6 +199,7 @@ fn Model.run(edit self, line: Str) -> Text? {
   match line.words().list() {
     ["drop"] => @leave("gone", stage => stage == lowest)
     ["dock"] => @dock()
+    ["burn"] => @fly(@next_maneuver())
     ["park", side, stage] => @park(side, try stage.to_int())
     [maneuver] => @fly(maneuver)
     else => none  // These try to change the design.
@@ -164,45 +229,66 @@ fn random_line(edit rng: random.Rng, model: Model) -> Text {
     2..=4 => "park above {rng.below(8)}"
     5..=7 => "park below {rng.below(8)}"
     8..=19 => "dock"
-    else => if is_dry { "drop" } else { ["liftoff", "transfer", "land"][rng.below(3)] }
+    else => if is_dry { "drop" } else { ["liftoff", "transfer", "land", "burn"][rng.below(4)] }
   }
+}
+
+// Types a line into both, and compares what they say. Returns whether it was accepted.
+fn type_into_both(edit notebook: Notebook, edit model: Model, line: Str) -> Bool {
+  var next = copy model
+  before = copy notebook
+  reply = say(edit notebook, line)
+  expected = next.run(line) else {
+    expect reply.starts_with("Refused") and notebook == before
+    return false
+  }
+
+  expect reply.contains(expected)
+  model = next
+  expect_same_state(edit notebook, model)
+  true
+}
+
+fn expect_same_state(edit notebook: Notebook, model: Model) {
+  expect say(edit notebook, "show").contains("{model.mass_budget()}\n{model.situation()}")
+  debriefing = say(edit notebook, "debrief").words().list().join(" ")
+  expect debriefing.contains("where {model.stage_table()} {model.mass_budget()}")
+}
+
+fn on_the_pad(parts: [Part], moon: Moon) -> (Notebook, Model) {
+  var notebook =
+    notebook_after(["add {parts.map(part => part.name).join(" ")}", "mission {moon.name}"])
+  model = Model(parts, moon)
+  expect_same_state(edit notebook, model)
+  (notebook, model)
 }
 
 test "random missions agree with the model, and a refusal changes nothing" {
   set_time_limit(120s)
-  var rng = random.new(1), visited = Set<Text>(), dockings = 0
+  var rng = random.new(1), finished = Set<(Text, Text, Bool)>(), dockings = 0
   for _ in 0..300 {
     (parts, moon) = (random_ship(edit rng), Moon.all[rng.below(Moon.all.size)])
-    var model = Model(parts, moon)
-    var notebook =
-      notebook_after(["add {parts.map(part => part.name).join(" ")}", "mission {moon.name}"])
+    var (notebook, model) = on_the_pad(parts, moon)
     for _ in 0..80 {
       line = random_line(edit rng, model)
-      var next = copy model
-      before = copy notebook
-      reply = say(edit notebook, line)
-      if next.run(line) is some(expected) {
-        expect reply.contains(expected)
-        model = next
-        if line == "dock" { dockings += 1 }
-        if model.to_go == 0 { visited.add("{model.maneuver} to {model.place}") }
-      } else {
-        expect reply.starts_with("Refused") and notebook == before
+      burned = model.burned
+      if not type_into_both(edit notebook, edit model, line) { continue }
+      if line == "dock" { dockings += 1 }
+      if model.burned > burned and model.to_go == 0 {
+        finished.add((model.maneuver, model.place, line == "burn"))
       }
-
-      expect say(edit notebook, "debrief").contains(model.mass_budget())
     }
   }
 
-  // The missions finished all six legs, or the test would say little.
-  expect visited.count(leg => not leg.starts_with(" ")) == 6
+  // The missions finished all six legs, both by name and by `burn`, or the test would say little.
+  expect finished.size == 12
   expect dockings > 100
 }
 
 // What generated ships and commands can reach is shallow, but odd.
 type Step = burn | liftoff | land | transfer | drop | dock | park_above(u8) | park_below(u8)
 
-test "any ship can be shown, flown and debriefed" (
+test "any ship can be shown, flown and debriefed, and agrees with the model" (
   parts: List<Part>,
   moon: Moon,
   steps: List<Step>,
@@ -211,8 +297,11 @@ test "any ship can be shown, flown and debriefed" (
   for part in parts { _ = say(edit notebook, "insert 1 {part.name}") }
   expect say(edit notebook, "show").contains("To build it again")
   expect say(edit notebook, "mission {moon.name}").starts_with("Mission to")
+
+  var model = Model(parts.first_items(199).reversed() + [:pod], moon)
+  expect_same_state(edit notebook, model)
   for step in steps {
-    _ = say(edit notebook, match step {
+    _ = type_into_both(edit notebook, edit model, match step {
       :park_above(number) => "park above {number}"
       :park_below(number) => "park below {number}"
       else => "{step.name}"
