@@ -140,6 +140,35 @@ test "the forecast leaves dead weight parked" {
   expect say(edit notebook, "debrief").contains("The design will fall short")
 }
 
+// Leaves one stage in home orbit and another around Pip, and lands with a third.
+fn verdict_on_pip(lander: Str, at_moon: Str, at_home: Str) -> List<Text> {
+  verdict_after([
+    "add{" roc".repeat(5)}{" tower".repeat(9)} separator{" heron".repeat(4)} tower tower separator",
+    "add heron silo separator {lander} separator {at_moon} separator {at_home}",
+    "mission pip",
+    "liftoff",
+    "drop",
+    "burn",
+    "drop",
+    "park above 5",
+    "transfer",
+    "drop",
+    "park above 4",
+    "land",
+  ])
+}
+
+test "the forecast finds the only choice of dockings that gets home" {
+  (lander, at_moon, at_home) = each(
+    ("wren flask flask pod", "habitat habitat", "habitat habitat"),  // Neither.
+    ("wren flask pod", "wren flask pod", "habitat habitat"),  // Only around Pip.
+    ("wren flask flask flask pod pod pod", "habitat habitat", "wren flask pod"),  // Only at home.
+    ("wren flask pod", "wren flask capsule", "wren flask pod"),  // Both.
+  )
+  expect verdict_on_pip(lander, at_moon, at_home)
+    == ["Nothing has fallen short. The ship has what it takes to finish the trip."]
+}
+
 test "a tug that's too weak to land is only blamed if there's no lander above it" {
   tug =
     "add roc roc roc tower tower tower tower tower separator heron heron heron heron silo silo silo"
@@ -149,5 +178,9 @@ test "a tug that's too weak to land is only blamed if there's no lander above it
   expect verdict_after(["{tug} finch drum drum drum separator wren drum pod", "mission gorm"])[1]
     == "The engines have no fuel for the last 532 m/s of the liftoff from Gorm."
   expect verdict_after(["{tug} capsule", "mission gorm"])[1]
+    .starts_with("Stage 3 is too weak for the landing on Gorm")
+
+  // If the lander is too weak as well, it's still the tug that's named.
+  expect verdict_after(["{tug} wren drum capsule", "mission gorm"])[1]
     .starts_with("Stage 3 is too weak for the landing on Gorm")
 }

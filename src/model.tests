@@ -19,6 +19,7 @@ type Model {
   gravity: Int = 0,  // Of the world that the maneuver has to hold the ship up against.
   burned: Int = 0,
   supplied: Map<Int, Int> = Map(),  // The speed change so far, by stage.
+  places_reached: Set<Text> = Set(),
 }
 
 fn Model.new(parts: [Part], moon: Moon) -> Model {
@@ -35,6 +36,11 @@ fn Model.new(parts: [Part], moon: Moon) -> Model {
 }
 
 fn Model.ship(self) -> List<Piece> { @pieces.filter(piece => piece.spot == "ship") }
+
+fn Model.lowest_stage(self) -> List<Piece> {
+  ship = @ship()
+  ship.filter(piece => piece.stage == ship[0].stage)
+}
 
 fn Model.mass_where(self, is_there: fn(Str) -> Bool) -> Int {
   @pieces.filter(piece => is_there(piece.spot)).sum(piece => piece.part.dry_mass + piece.fuel)
@@ -130,8 +136,8 @@ fn Model.stage_table(self) -> Text {
 fn Model.fly(edit self, maneuver: Str) -> Text? {
   self = try @started(maneuver)
   stage = @ship()[0].stage
-  engines = @ship().filter(piece => piece.stage == stage and piece.part.kind is :engine)
-  fuel = @ship().filter(piece => piece.stage == stage).sum(piece => piece.fuel)
+  engines = @lowest_stage().filter(piece => piece.part.kind is :engine)
+  fuel = @lowest_stage().sum(piece => piece.fuel)
   if engines.is_empty() or fuel == 0 { return none }
 
   mass = @mass_where(spot => spot == "ship")
@@ -159,6 +165,7 @@ fn Model.fly(edit self, maneuver: Str) -> Text? {
   @burned += used
   @to_go -= gained
   @supplied.get_or_insert(stage, 0) += gained
+  if @to_go == 0 { @places_reached.add(@place) }
   "Stage {stage} burned {used.with_commas()} kg for {gained.with_commas()} m/s"
 }
 
@@ -206,6 +213,94 @@ fn Model.run(edit self, line: Str) -> Text? {
   }
 }
 
+// Carries out a line, unless the rules refuse it.
+fn Model.accepts(edit self, line: Str) -> Bool {
+  var next = copy self
+  if next.run(line) is none { return false }
+  self = next
+  true
+}
+
+// ## The forecast, as NOTES.md describes it
+
+data Stop { reason: Text, is_too_weak: Bool, missing: Int, burned: Int }
+
+// Why `burn` is refused, and what the trip takes from here.
+fn Model.stop(self) -> Stop {
+  stuck = @started(@next_maneuver()) else panic("the ship isn't home")
+  thrust = @lowest_stage().sum(piece => piece.part.thrust)
+  is_too_weak = thrust > 0 and @lowest_stage().any(piece => piece.fuel > 0)
+  reason = if is_too_weak {
+    weight = @mass_where(spot => spot == "ship") * stuck.gravity / 100
+    "Stage {@ship()[0].stage} is too weak for the {stuck.title()}: "
+      + "{thrust.with_commas()} N against a weight of {weight.with_commas()} N."
+  } else {
+    "The engines have no fuel for the last {stuck.to_go.with_commas()} m/s of the {stuck.title()}."
+  }
+
+  var missing = 0, ahead = copy self
+  while ahead.started(ahead.next_maneuver()) is some(next) {
+    missing += next.to_go
+    ahead = Model { ..next, to_go: 0, burned: 1 }
+  }
+
+  Stop { reason, is_too_weak, missing, burned: @burned }
+}
+
+// Types `burn` until the crew is home, and `drop` when that's refused. Returns none if it gets
+// there.
+fn Model.fly_home(take self, dock_at: [Str]) -> Stop? {
+  var model = self, weak_landers = List<Stop>()
+  while not model.is_home_again() {
+    is_homeward = (model.place[..], model.maneuver[..]) is ("moon orbit", "liftoff")
+      | ("home orbit", "transfer")
+    if is_homeward and dock_at.has(model.place) { _ = model.accepts("dock") }
+    if model.accepts("burn") { continue }
+
+    stop = model.stop()
+    is_landing = model.started(model.next_maneuver())?.place == "moon"
+    if is_landing and stop.is_too_weak { weak_landers.push(stop) }
+    if (is_landing or not stop.is_too_weak) and model.accepts("drop") { continue }
+    return if is_landing { weak_landers.first() else stop } else { stop }
+  }
+
+  none
+}
+
+// The debriefing's last paragraph.
+fn Model.verdict(self) -> Text {
+  moon = @moon.title
+  if @is_home_again() {
+    if @places_reached.has("moon") { return "It worked! The ship landed on {moon} and came home." }
+    if not @places_reached.has("moon orbit") {
+      return "The ship came home without reaching {moon}."
+    }
+
+    return "The ship circled {moon} and came home, but didn't land there."
+  }
+
+  var stops = List<Stop>()
+  for at_home in ["", "home orbit"] {
+    for at_moon in ["", "moon orbit"] {
+      stops.push(
+        @fly_home([at_home, at_moon])
+          else return "Nothing has fallen short. The ship has what it takes to finish the trip."
+      )
+    }
+  }
+
+  best = stops.sorted_by(stop => stop.missing)[0]
+  heading = if best.burned == @burned {
+    "The design fell short."
+  } else {
+    "The design will fall short, if you fly on stage by stage and park nothing more."
+  }
+
+  "{heading}\n{best.reason}\nFrom there, the rest of the trip takes {best.missing.with_commas()} m/s."
+}
+
+// ## Missions
+
 // A ship that can reach a moon, with a few parts thrown in anywhere.
 fn random_ship(edit rng: random.Rng) -> List<Part> {
   var parts: List<Part> = [:roc, :roc, :tower, :tower, :tower, :separator]
@@ -251,8 +346,10 @@ fn type_into_both(edit notebook: Notebook, edit model: Model, line: Str) -> Bool
 
 fn expect_same_state(edit notebook: Notebook, model: Model) {
   expect say(edit notebook, "show").contains("{model.mass_budget()}\n{model.situation()}")
-  debriefing = say(edit notebook, "debrief").words().list().join(" ")
-  expect debriefing.contains("where {model.stage_table()} {model.mass_budget()}")
+  debriefing = say(edit notebook, "debrief")
+  in_one_line = debriefing.words().list().join(" ")
+  expect in_one_line.contains("where {model.stage_table()} {model.mass_budget()}")
+  expect debriefing.split_text("\n\n").last() == model.verdict()
 }
 
 fn on_the_pad(parts: [Part], moon: Moon) -> (Notebook, Model) {
@@ -283,6 +380,32 @@ test "random missions agree with the model, and a refusal changes nothing" {
   // The missions finished all six legs, both by name and by `burn`, or the test would say little.
   expect finished.size == 12
   expect dockings > 100
+}
+
+// Random missions seldom leave a stage in each orbit, and then run low on the way back.
+test "the forecast agrees with the model, whatever is waiting in each orbit" {
+  set_time_limit(120s)
+  small_stages: List<List<Part>> = [
+    [:wren, :flask, :pod],
+    [:wren, :flask, :flask, :pod],
+    [:wren, :flask, :flask, :flask, :pod, :pod, :pod],
+    [:wren, :flask, :capsule],
+    [:wren, :flask, :habitat],
+    [:habitat, :habitat],
+  ]
+  var parts = List.filled(5, Part.roc) + List.filled(9, Part.tower) + [:separator]
+  parts.extend([:heron, :heron, :heron, :heron, :tower, :tower, :separator])
+  parts.extend([:moth, :barrel, :barrel, :barrel])
+  for _ in 0..3 {
+    parts += [Part.separator] + small_stages[each(0..small_stages.size)]
+  }
+
+  var (notebook, model) = on_the_pad(parts, :pip)
+  to_pip = ["burn", "drop", "burn", "drop", "park above 5", "burn", "drop", "park above 4"]
+  for line in to_pip { expect type_into_both(edit notebook, edit model, line) }
+  for line in ["burn", "burn", "burn", "dock", "drop", "burn"] {
+    _ = type_into_both(edit notebook, edit model, line)
+  }
 }
 
 // What generated ships and commands can reach is shallow, but odd.
