@@ -1,7 +1,8 @@
 // Finds where a design falls short, by flying a copy of the mission on to its end. It burns each
 // stage dry before it drops it, unless it's too weak to land on the moon, and parks nothing.
 import ./mission { Mission }
-import ./route { Leg, Moon, Place }
+import ./route { Leg, Moon, Place, Position }
+import ./stage { Stage }
 
 pub data Shortfall {
   leg: Leg,
@@ -20,10 +21,36 @@ const docking_plans: List<List<Place>> = [
   [:moon_orbit, :home_orbit],
 ]
 
+claim every at_moon: Bool, at_home: Bool {
+  any plan in docking_plans {
+    plan.has(:moon_orbit) == at_moon and plan.has(:home_orbit) == at_home
+  }
+}
+
 // Returns none if the ship is home, or can get there.
 pub fn shortfall(mission: Mission) -> Shortfall? {
+  claim terminates
+  claim succeeds
+
+  // It only promises a way home if a copy of the ship has flown it, by the mission's own rules.
+  claim if succeeds and result is none {
+    any plan in docking_plans { rehearse(mission, plan).end is :after(:reentry) }
+  }
+
+  // It only names a shortfall if no plan gets home, and then it's where the best of them ends.
+  claim if succeeds and result is some(best) {
+    any plan in docking_plans { rehearse(mission, plan).shortfall == best }
+  }
+
+  claim if succeeds and result is some(best) {
+    every plan in docking_plans {
+      rehearse(mission, plan).shortfall is some(other)
+        and best.to_get_home(mission.moon) <= other.to_get_home(mission.moon)
+    }
+  }
+
   var shortfalls = List<Shortfall>()
-  for plan in docking_plans { shortfalls.push(try fly_on(copy mission, plan)) }
+  for plan in docking_plans { shortfalls.push(try rehearse(mission, plan).shortfall) }
   shortfalls.min_by(shortfall => shortfall.to_get_home(mission.moon))
 }
 
@@ -32,10 +59,26 @@ pub fn Shortfall.to_get_home(self, moon: Moon) -> Int {
   @to_go + Leg.all[Int(@leg) + 1..].sum(leg => leg.cost(moon))
 }
 
-fn fly_on(take mission: Mission, dock_at: [Place]) -> Shortfall? {
+data Rehearsal { end: Position, shortfall: Shortfall? }
+
+fn rehearse(mission: Mission, dock_at: [Place]) -> Rehearsal {
+  claim succeeds and (result.shortfall is none) == (result.end is :after(:reentry))
+
+  var stand_in = copy mission
+  shortfall = fly_on(edit stand_in, dock_at)
+  Rehearsal { end: stand_in.position, shortfall }
+}
+
+fn fly_on(edit mission: Mission, dock_at: [Place]) -> Shortfall? {
+  claim terminates
+  claim succeeds and (result is none) == (mission.position is :after(:reentry))
+
   burns_flown = mission.burns.size
   var too_weak_to_land: Shortfall? = none
   loop {
+    decreases left_to_spend(mission.stages)
+
+    spec at_start = left_to_spend(mission.stages)
     (leg, to_go) = try mission.position.next_leg(mission.moon)
     if leg is :inbound | :reentry
         and mission.position.place() is some(place)
@@ -44,6 +87,7 @@ fn fly_on(take mission: Mission, dock_at: [Place]) -> Shortfall? {
       mission.dock() catch _ { panic("something is parked where the ship is") }
     }
 
+    prove left_to_spend(mission.stages) == at_start
     cause = burn_or_drop(edit mission) else continue
     shortfall = Shortfall { leg, to_go, cause, is_ahead: mission.burns.size > burns_flown }
     if leg is not :descent { return shortfall }
@@ -53,11 +97,26 @@ fn fly_on(take mission: Mission, dock_at: [Place]) -> Shortfall? {
     if cause is :out_of_fuel or not mission.can_drop() { return too_weak_to_land else shortfall }
     too_weak_to_land = too_weak_to_land else shortfall
     _ = mission.drop() catch _ { panic("there's a cabin above it") }
+    prove left_to_spend(mission.stages) < at_start
   }
+}
+
+// Each round of the forecast burns some fuel or drops a stage, so this only goes down.
+spec fn left_to_spend(stages: [Stage]) -> Int {
+  claim result >= 0
+
+  stages.sum(stage => stage.fuel + if stage.whereabouts is :dropped { 0 } else { 1 })
 }
 
 // Returns why the ship can go no further, if it can't.
 fn burn_or_drop(edit mission: Mission) -> Cause? {
+  claim succeeds
+    and if result is none {
+      left_to_spend(mission.stages) < left_to_spend(old mission.stages)
+    } else {
+      mission == old mission
+    }
+
   _ = mission.fly_next() catch refusal {
     match refusal {
       :too_heavy(stage_number, thrust, weight) => return :too_heavy(stage_number, thrust, weight)
