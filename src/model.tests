@@ -105,10 +105,49 @@ fn Model.phrase(self, spot: Str) -> Text {
 fn Model.situation(self) -> Text {
   next = @started(@next_maneuver()) else return "The crew is home."
   if @to_go > 0 {
-    return "The {@title()} has {@to_go.with_commas()} m/s to go."
+    return "The {@title()} has {@to_go.with_commas()} m/s to go. {@advice()}"
   }
 
   "The ship is {@phrase(@place)}. Next is '{next.maneuver}', which takes {next.cost.with_commas()} m/s."
+}
+
+fn Model.advice(self) -> Text {
+  stages = @ship().chunks_by(piece => piece.stage)
+  if can_fire(stages[0]) { return "Type 'burn'." }
+  has_cabin_above = stages[1..].any(pieces => pieces.any(piece => piece.part.kind is :cabin))
+  if has_cabin_above and stages.any(can_fire) {
+    "Type 'drop', then 'burn'."
+  } else {
+    "Type 'debrief'."
+  }
+}
+
+fn can_fire(stage: [Piece]) -> Bool {
+  stage.any(piece => piece.part.kind is :engine) and stage.any(piece => piece.fuel > 0)
+}
+
+// The workshop's table of stages, with single spaces between its columns.
+fn Model.workshop_table(self) -> Text {
+  var rows = List<Text>()
+  for pieces in reverse @pieces.chunks_by(piece => piece.stage) {
+    stage = pieces[0].stage
+    mass =
+      @pieces.filter(piece => piece.stage >= stage).sum(piece => piece.part.dry_mass + piece.fuel)
+    (fuel, thrust) = (pieces.sum(piece => piece.fuel), pieces.sum(piece => piece.part.thrust))
+    ability: Text = if can_fire(pieces) {
+      "{speed_when_dry(pieces, mass).with_commas()} m/s"
+    } else if thrust == 0 {
+      "no engine"
+    } else {
+      "no fuel"
+    }
+
+    rows.push(
+      "{stage} {mass.with_commas()} kg {fuel.with_commas()} kg {thrust.with_commas()} N {ability}"
+    )
+  }
+
+  rows.join(" ")
 }
 
 // The debriefing's table of stages, with single spaces between its columns.
@@ -145,15 +184,9 @@ fn Model.fly(edit self, maneuver: Str) -> Text? {
   is_low = maneuver == "land" or 3 * (@cost - @to_go) < @cost
   if is_low and thrust * 100 <= mass * @gravity { return none }
 
-  flow = engines.sum(engine => F64(engine.part.thrust) / F64(engine.part.exhaust_speed))
-  exhaust = F64(thrust) / flow
-  needed = whole((F64(mass) * (1.0 - (-F64(@to_go) / exhaust).exp())).ceil())
+  needed = whole((F64(mass) * (1.0 - (-F64(@to_go) / exhaust_speed(engines)).exp())).ceil())
   used = min(needed, fuel)
-  gained = if needed <= fuel {
-    @to_go
-  } else {
-    whole((exhaust * (F64(mass) / F64(mass - fuel)).ln()).floor())
-  }
+  gained = if needed <= fuel { @to_go } else { speed_when_dry(@lowest_stage(), mass) }
 
   var owed = used
   for edit piece in @pieces {
@@ -167,6 +200,18 @@ fn Model.fly(edit self, maneuver: Str) -> Text? {
   @supplied.get_or_insert(stage, 0) += gained
   if @to_go == 0 { @places_reached.add(@place) }
   "Stage {stage} burned {used.with_commas()} kg for {gained.with_commas()} m/s"
+}
+
+fn exhaust_speed(stage: [Piece]) -> F64 {
+  engines = stage.map(piece => piece.part).filter(part => part.kind is :engine)
+  flow = engines.sum(engine => F64(engine.thrust) / F64(engine.exhaust_speed))
+  F64(engines.sum(engine => engine.thrust)) / flow
+}
+
+// What all of a stage's fuel gives a ship of this mass.
+fn speed_when_dry(stage: [Piece], mass: Int) -> Int {
+  mass_ratio = F64(mass) / F64(mass - stage.sum(piece => piece.fuel))
+  whole((exhaust_speed(stage) * mass_ratio.ln()).floor())
 }
 
 fn whole(number: F64) -> Int { number.to_int() else panic("it's out of range") }
@@ -347,15 +392,17 @@ fn type_into_both(edit notebook: Notebook, edit model: Model, line: Str) -> Bool
 fn expect_same_state(edit notebook: Notebook, model: Model) {
   expect say(edit notebook, "show").contains("{model.mass_budget()}\n{model.situation()}")
   debriefing = say(edit notebook, "debrief")
-  in_one_line = debriefing.words().list().join(" ")
-  expect in_one_line.contains("where {model.stage_table()} {model.mass_budget()}")
+  expect in_one_line(debriefing).contains("where {model.stage_table()} {model.mass_budget()}")
   expect debriefing.split_text("\n\n").last() == model.verdict()
 }
 
+fn in_one_line(reply: Str) -> Text { reply.words().list().join(" ") }
+
 fn on_the_pad(parts: [Part], moon: Moon) -> (Notebook, Model) {
-  var notebook =
-    notebook_after(["add {parts.map(part => part.name).join(" ")}", "mission {moon.name}"])
+  var notebook = notebook_after(["add {parts.map(part => part.name).join(" ")}"])
   model = Model(parts, moon)
+  expect in_one_line(say(edit notebook, "show")).contains("speed change {model.workshop_table()}")
+  expect say(edit notebook, "mission {moon.name}").starts_with("Mission to")
   expect_same_state(edit notebook, model)
   (notebook, model)
 }
