@@ -109,6 +109,15 @@ test "a weak engine can't start a climb or land on a moon, but can do the rest" 
   }
 }
 
+test "the first third of a liftoff ends at exactly a third" {
+  // The liftoff from Gorm takes 3,600 m/s.
+  var mission = mission_with([:wren, :barrel, :pod], :gorm)
+  mission.jump_to(:underway(:ascent, 2_401))
+  expect mission.fly_next() fails :too_heavy(_, _, _)
+  mission.jump_to(:underway(:ascent, 2_400))
+  expect mission.fly_next().speed_change == 2_400
+}
+
 test "the next stage finishes a maneuver, without the weight of the one that was dropped" {
   var mission = mission_with([:heron, :barrel, :separator, :finch, :drum, :pod])
   expect mission.fly(:liftoff).speed_change == 4174
