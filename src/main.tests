@@ -50,6 +50,19 @@ test "a bad line is refused, and the connection stays open" {
   })
 }
 
+test "a line that's refused leaves a mission as it was" {
+  with_server(() => {
+    connect("ada")
+    _ = send("ada", "add heron barrel separator finch drum pod\nmission pip\nliftoff\n")
+    before = send("ada", "debrief\n")
+    expect before.contains("12,000 burned")
+    for line in ["dorp", "drop 1", "drop\u{7}", "{" ".repeat(4_097)}drop", "add drum", "burn"] {
+      expect send("ada", "{line}\n").starts_with("Refused: ")
+      expect send("ada", "debrief\n") == before
+    }
+  })
+}
+
 test "a designer may think for up to an hour" {
   with_server(() => {
     connect("ada")
