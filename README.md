@@ -58,14 +58,27 @@ Type `workshop`, `insert 7 barrel` and `insert 2 silo`, and that ship can make i
 A request is one line. The greeting and each reply end with the prompt `workshop> ` or `mission> `, with no newline, and a refusal begins with `Refused: `. NOTES.md has the finer rules.
 
 ## What's proved
+The proofs are about the notebook's and the mission's state, for commands that run to their end. They don't rule out a panic, which would end that one connection. They stop short of the parser and of the replies' text, and take the catalog's and the moons' numbers as given.
+
 - Attached, parked, dropped and burned mass always add up to the launch mass, which is the mass of the design's parts.
 - An engine never draws fuel across a separator. A burn takes fuel only from the lowest attached stage, which has to have an engine of its own.
-- A ship whose lowest stage has fuel lifts off, from home or from a moon, exactly when that stage's thrust exceeds the ship's weight there.
+- A ship whose lowest stage has fuel lifts off, from home or from a moon, exactly when that stage's thrust exceeds the ship's weight there. Nothing else gets it off the ground.
 - No command changes the design or a stage's parts during a mission.
-- Docking brings back exactly the stages that were parked at that place, with the fuel that they had.
+- A burn gives no more speed than the program's rocket equation says. The exhaust speed that goes into it is exactly the engines' thrust over their fuel flow, and is never more than the best engine's. The equation itself, a logarithm in floating point, is only tested.
+- The ship gets just as far as its burns take it. Each maneuver starts where the last one ended, and is finished when its burns add up to its cost, and not before. A burn only stops short if its stage is dry.
+- Parking leaves exactly the attached stages on that side, where the ship is. Docking brings back exactly the stages that were parked at that place, with the fuel that they had, and is never refused there until the crew is home. Nothing else brings a stage back, and a dropped one stays dropped.
 - The ship that you fly always has a cabin.
-- A command that's refused changes nothing.
-- A burn gives no more speed than the program's rocket equation says. That equation's floating-point arithmetic, and the exhaust speed of a stage's engines together, are only tested.
+- A command that the notebook refuses changes nothing.
+- The forecast can't loop forever. It only finds that the ship can get home if a copy of the ship has flown there under all of these rules. Otherwise it has tried docking in neither, either and both orbits, and reports the try with the least left to go. How it flies each try, and the figures and the cause that it gives, are only tested.
 
 ## What's only tested
-Random missions are checked against a plain model. That covers the fuel and speed of each burn, which maneuver leads where, the thrust needed after leaving the ground, and when `drop`, `park` and `dock` are allowed. Example tests cover the parsing, the wording and figures of the replies, the debriefing's forecast, and connections.
+Random missions, and generated ships, are typed into a notebook beside a plain model of the rules. That covers:
+- that each command does what it names, and which maneuver `burn` stands for
+- the fuel and speed of each burn, and the workshop's figures for each stage
+- the thrust needed after leaving the ground, and when `drop` and `park` are allowed
+- where the replies say that the ship and each stage are, and what they say to type next
+- what the debriefing says each stage supplied, and its whole verdict, including the forecast
+
+Example tests cover the rocket equation where it's within a hair of a whole m/s, the parsing, the rest of the wording, and connections, including that a line that isn't a command changes nothing. A script flies the largest ship on the built server, for 200 callers at once.
+
+The limits on a ship's parts and a line's length are checked at run time, and so are the rocket equation's inputs.
