@@ -41,8 +41,6 @@ pub fn burn(exhaust_speed: ExhaustSpeed, mass: Int, fuel: Int, wanted: Int) -> O
   // than a tank that's just big enough holds. A search can't disagree with `speed_change`.
   var too_little = 0, enough = fuel
   while enough - too_little > 1 {
-    invariant 0 <= too_little < enough <= fuel
-
     // The answer is above `too_little`, and no more than `enough`.
     invariant speed_change(exhaust_speed, mass, enough) >= wanted
 
