@@ -184,3 +184,11 @@ test "a tug that's too weak to land is only blamed if there's no lander above it
   expect verdict_after(["{tug} wren drum capsule", "mission gorm"])[1]
     .starts_with("Stage 3 is too weak for the landing on Gorm")
 }
+
+test "the forecast counts on stages that are parked on the way out" {
+  can_finish: List<Text> = [
+    "Nothing has fallen short. The ship has what it takes to finish the trip.",
+  ]
+  expect verdict_after([luma_ship, "mission luma", "park below 4"]) == can_finish
+  expect verdict_from_luma_orbit(["park above 3"]) == can_finish
+}
