@@ -4,6 +4,7 @@
 import random
 import ./catalog { Part }
 import ./notebook { Notebook }
+import ./promises
 import ./route { Moon }
 import ./transcript { notebook_after, say }
 
@@ -375,6 +376,7 @@ fn random_line(edit rng: random.Rng, model: Model) -> Text {
 
 // Types a line into both, and compares what they say. Returns whether it was accepted.
 fn type_into_both(edit notebook: Notebook, edit model: Model, line: Str) -> Bool {
+  promises.expect_promises_kept(notebook, line)
   var next = copy model
   before = copy notebook
   reply = say(edit notebook, line)

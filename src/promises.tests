@@ -1,0 +1,25 @@
+// What the replies promise the designer, checked by typing on and seeing what happens. Nothing here
+// knows the rules, so it can't share their mistakes with the model.
+import ./notebook { Notebook }
+import ./transcript { say }
+
+// Call this with each line of a mission, before it's typed.
+pub fn expect_promises_kept(notebook: Notebook, line: Str) {
+  var trial = copy notebook
+  verdict = verdict_of(edit trial)
+  _ = say(edit trial, line)
+  next_verdict = verdict_of(edit trial)
+
+  // She can't get farther than the debriefing said, just by flying on and docking.
+  if line is "burn" | "dock" { expect speed_missing(next_verdict) >= speed_missing(verdict) }
+}
+
+fn verdict_of(edit notebook: Notebook) -> Text {
+  say(edit notebook, "debrief").split_text("\n\n").last() else panic("the reply is empty")
+}
+
+fn speed_missing(verdict: Str) -> Int {
+  (_, rest) = verdict.cut_text("the rest of the trip takes ")
+  speed = rest else return 0
+  speed.trim_suffix(" m/s.").replace(",", "").to_int() else panic("it's a number")
+}
