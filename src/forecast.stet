@@ -1,7 +1,7 @@
 // Finds where a design falls short, by flying a copy of the mission on to its end. It burns each
 // stage dry before it drops it, unless it's too weak to land on the moon, and parks nothing.
 import ./mission { Mission }
-import ./route { Leg, Moon, Place, Position }
+import ./route { Leg, Moon, Position }
 import ./stage { Stage }
 
 pub data Shortfall {
@@ -13,18 +13,25 @@ pub data Shortfall {
 
 pub type Cause = out_of_fuel | too_heavy(stage_number: Int, thrust: Int, weight: Int)
 
-// What's parked in orbit may be the ride home, or dead weight, so each choice is tried.
-const docking_plans: List<List<Place>> = [
-  [],
-  [:moon_orbit],
-  [:home_orbit],
-  [:moon_orbit, :home_orbit],
-]
+// A plan lists the legs that the ship docks before. What's parked may be the ride home, or dead
+// weight, so there's a plan for each choice.
+const all_plans: List<List<Leg>> = choices_of_legs()
 
-claim every at_moon: Bool, at_home: Bool {
-  any plan in docking_plans {
-    plan.has(:moon_orbit) == at_moon and plan.has(:home_orbit) == at_home
+claim every launch: Bool, outbound: Bool, descent: Bool, ascent: Bool, inbound: Bool, reentry: Bool {
+  any plan in all_plans {
+    Leg.all.map(leg => plan.has(leg)) == [launch, outbound, descent, ascent, inbound, reentry]
   }
+}
+
+fn choices_of_legs() -> List<List<Leg>> {
+  var choices: List<List<Leg>> = [[]]
+  for leg in reverse Leg.all { choices += choices.map(later => [leg] + later) }
+  choices
+}
+
+// The plans that only dock where something is parked.
+fn docking_plans(mission: Mission) -> List<List<Leg>> {
+  all_plans.filter(plan => plan.all(leg => mission.has_parked_at(leg.from)))
 }
 
 // Returns none if the ship is home, or can get there.
@@ -34,23 +41,23 @@ pub fn shortfall(mission: Mission) -> Shortfall? {
 
   // It only promises a way home if a copy of the ship has flown it, by the mission's own rules.
   claim if succeeds and result is none {
-    any plan in docking_plans { rehearse(mission, plan).end is :after(:reentry) }
+    any plan in docking_plans(mission) { rehearse(mission, plan).end is :after(:reentry) }
   }
 
   // It only names a shortfall if no plan gets home, and then it's where the best of them ends.
   claim if succeeds and result is some(best) {
-    any plan in docking_plans { rehearse(mission, plan).shortfall == best }
+    any plan in docking_plans(mission) { rehearse(mission, plan).shortfall == best }
   }
 
   claim if succeeds and result is some(best) {
-    every plan in docking_plans {
+    every plan in docking_plans(mission) {
       rehearse(mission, plan).shortfall is some(other)
         and best.to_get_home(mission.moon) <= other.to_get_home(mission.moon)
     }
   }
 
   var shortfalls = List<Shortfall>()
-  for plan in docking_plans { shortfalls.push(try rehearse(mission, plan).shortfall) }
+  for plan in docking_plans(mission) { shortfalls.push(try rehearse(mission, plan).shortfall) }
   shortfalls.min_by(shortfall => shortfall.to_get_home(mission.moon))
 }
 
@@ -61,15 +68,15 @@ pub fn Shortfall.to_get_home(self, moon: Moon) -> Int {
 
 data Rehearsal { end: Position, shortfall: Shortfall? }
 
-fn rehearse(mission: Mission, dock_at: [Place]) -> Rehearsal {
+fn rehearse(mission: Mission, plan: [Leg]) -> Rehearsal {
   claim succeeds and (result.shortfall is none) == (result.end is :after(:reentry))
 
   var stand_in = copy mission
-  shortfall = fly_on(edit stand_in, dock_at)
+  shortfall = fly_on(edit stand_in, plan)
   Rehearsal { end: stand_in.position, shortfall }
 }
 
-fn fly_on(edit mission: Mission, dock_at: [Place]) -> Shortfall? {
+fn fly_on(edit mission: Mission, plan: [Leg]) -> Shortfall? {
   claim terminates
   claim succeeds and (result is none) == (mission.position is :after(:reentry))
 
@@ -80,10 +87,7 @@ fn fly_on(edit mission: Mission, dock_at: [Place]) -> Shortfall? {
 
     spec at_start = left_to_spend(mission.stages)
     (leg, to_go) = try mission.position.next_leg(mission.moon)
-    if leg is :inbound | :reentry
-        and mission.position.place() is some(place)
-        and dock_at.has(place)
-        and mission.has_parked_at(place) {
+    if plan.has(leg) and mission.position.place() is some(place) and mission.has_parked_at(place) {
       mission.dock() catch _ { panic("something is parked where the ship is") }
     }
 

@@ -293,24 +293,25 @@ fn Model.stop(self) -> Stop {
   Stop { reason, is_too_weak, missing, burned: @burned }
 }
 
-// Types `burn` until the crew is home, and `drop` when that's refused. Returns none if it gets
-// there.
-fn Model.fly_home(take self, dock_at: [Str]) -> Stop? {
-  var model = self, weak_landers = List<Stop>()
+// Types `burn` until the crew is home, and `drop` when that's refused. Wherever it arrives and
+// could dock, it tries both ways, first without. Returns how each try ends, which is none if it
+// gets home.
+fn Model.endings(take self) -> List<Stop?> {
+  var model = self, weak_landers = List<Stop>(), after_docking = List<Stop?>(), has_arrived = true
   while not model.is_home_again() {
-    is_homeward = (model.place[..], model.maneuver[..]) is ("moon orbit", "liftoff")
-      | ("home orbit", "transfer")
-    if is_homeward and dock_at.has(model.place) { _ = model.accepts("dock") }
-    if model.accepts("burn") { continue }
+    var docked = copy model
+    if has_arrived and docked.accepts("dock") { after_docking = docked.endings() + after_docking }
+    has_arrived = model.accepts("burn")
+    if has_arrived { continue }
 
     stop = model.stop()
     is_landing = model.started(model.next_maneuver())?.place == "moon"
     if is_landing and stop.is_too_weak { weak_landers.push(stop) }
     if (is_landing or not stop.is_too_weak) and model.accepts("drop") { continue }
-    return if is_landing { weak_landers.first() else stop } else { stop }
+    return [some(if is_landing { weak_landers.first() else stop } else { stop })] + after_docking
   }
 
-  none
+  [none] + after_docking
 }
 
 // The debriefing's last paragraph.
@@ -326,13 +327,10 @@ fn Model.verdict(self) -> Text {
   }
 
   var stops = List<Stop>()
-  for at_home in ["", "home orbit"] {
-    for at_moon in ["", "moon orbit"] {
-      stops.push(
-        @fly_home([at_home, at_moon])
-          else return "Nothing has fallen short. The ship has what it takes to finish the trip."
-      )
-    }
+  for ending in @endings() {
+    stops.push(
+      ending else return "Nothing has fallen short. The ship has what it takes to finish the trip."
+    )
   }
 
   best = stops.sorted_by(stop => stop.missing)[0]
