@@ -192,3 +192,25 @@ test "the forecast counts on stages that are parked on the way out" {
   expect verdict_after([luma_ship, "mission luma", "park below 4"]) == can_finish
   expect verdict_from_luma_orbit(["park above 3"]) == can_finish
 }
+
+test "a design isn't said to have fallen short while its lander can still make the trip" {
+  // The lander is under its mother ship, and neither can land with the other's weight.
+  to_luma: List<Text> = [
+    "add{" roc".repeat(5)}{" tower".repeat(9)} separator{" heron".repeat(4)} tower tower separator",
+    "add heron silo separator wren drum flask flask pod separator wren drum drum habitat",
+    "mission luma",
+    "liftoff",
+    "drop",
+    "burn",
+    "drop",
+    "transfer",
+    "drop",
+  ]
+  and_back: List<Text> = [
+    "park above 4", "land", "liftoff", "dock", "transfer", "drop", "burn", "land",
+  ]
+  expect verdict_after((to_luma + and_back).map(line => line[..]))
+    == ["It worked! The ship landed on Luma and came home."]
+  expect verdict_after(to_luma.map(line => line[..]))[0]
+    == "The design will fall short, if you fly on stage by stage and park nothing more."
+}
