@@ -7,12 +7,19 @@ import ./transcript { say }
 pub fn expect_promises_kept(notebook: Notebook, line: Str) {
   var trial = copy notebook
   verdict = verdict_of(edit trial)
-  _ = say(edit trial, line)
+  reply = say(edit trial, line)
   next_verdict = verdict_of(edit trial)
 
   // She can't get farther than the debriefing said, just by flying on and docking.
   if line is "burn" | "dock" { expect speed_missing(next_verdict) >= speed_missing(verdict) }
+
+  // A verdict with no 'if' in it is final, whatever she types.
+  if is_final(verdict) {
+    expect not reply.contains(" burned ") and is_final(next_verdict)
+  }
 }
+
+fn is_final(verdict: Str) -> Bool { verdict.starts_with("The design fell short.") }
 
 fn verdict_of(edit notebook: Notebook) -> Text {
   say(edit notebook, "debrief").split_text("\n\n").last() else panic("the reply is empty")
