@@ -69,6 +69,7 @@ The proofs are about the notebook's and the mission's state, for commands that r
 - Parking leaves exactly the attached stages on that side, where the ship is. Docking brings back exactly the stages that were parked at that place, with the fuel that they had, and is never refused there until the crew is home. Nothing else brings a stage back, and a dropped one stays dropped.
 - The ship that you fly always has a cabin.
 - A command that the notebook refuses changes nothing.
+- Once a ship counts as stranded, nothing moves it again. That "The design fell short" is kept for such a ship is only tested.
 - The forecast can't loop forever. It only finds that the ship can get home if a copy of the ship has flown there under all of these rules. Otherwise it reports whichever of its tries has the least left to go. How it docks and flies in each try, and the figures and the cause that it gives, are only tested.
 
 ## What's only tested
@@ -79,7 +80,7 @@ Random missions, and generated ships, are typed into a notebook beside a plain m
 - where the replies say that the ship and each stage are, and what they say to type next
 - what the debriefing says each stage supplied, and its whole verdict, including the forecast
 
-The same missions hold the replies to their word, with no model: flying on or docking never gets a ship farther than the debriefing said.
+The same missions hold the replies to their word, with no model: flying on or docking never gets a ship farther than the debriefing said, and "The design fell short" is final.
 
 Example tests cover the rocket equation where it's within a hair of a whole m/s, the parsing, the rest of the wording, and connections, including that a line that isn't a command changes nothing. A script flies the largest ship on the built server, for 200 callers at once.
 

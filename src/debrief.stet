@@ -51,10 +51,10 @@ fn verdict(mission: Mission) -> Text {
   if mission.position is :after(:reentry) { return homecoming(mission) }
   shortfall = forecast.shortfall(mission)
     else return "Nothing has fallen short. The ship has what it takes to finish the trip."
-  heading = if shortfall.is_ahead {
-    "The design will fall short, if you fly on stage by stage and park nothing more."
-  } else {
+  heading = if mission.is_stranded() {
     "The design fell short."
+  } else {
+    "The design will fall short, if you fly on stage by stage and park nothing more."
   }
 
   missing = speed(shortfall.to_get_home(mission.moon))

@@ -8,7 +8,6 @@ pub data Shortfall {
   leg: Leg,
   to_go: Int,  // What's left of that leg, in m/s.
   cause: Cause,
-  is_ahead: Bool,  // Whether the ship has burns to make before it gets there.
 }
 
 pub type Cause = out_of_fuel | too_heavy(stage_number: Int, thrust: Int, weight: Int)
@@ -80,7 +79,6 @@ fn fly_on(edit mission: Mission, plan: [Leg]) -> Shortfall? {
   claim terminates
   claim succeeds and (result is none) == (mission.position is :after(:reentry))
 
-  burns_flown = mission.burns.size
   var too_weak_to_land: Shortfall? = none
   loop {
     decreases left_to_spend(mission.stages)
@@ -93,7 +91,7 @@ fn fly_on(edit mission: Mission, plan: [Leg]) -> Shortfall? {
 
     prove left_to_spend(mission.stages) == at_start
     cause = burn_or_drop(edit mission) else continue
-    shortfall = Shortfall { leg, to_go, cause, is_ahead: mission.burns.size > burns_flown }
+    shortfall = Shortfall { leg, to_go, cause }
     if leg is not :descent { return shortfall }
 
     // A weak stage may be a tug that was never meant to land. It's only to blame if the stages

@@ -63,6 +63,10 @@ pub type Mission {
       may_become(before, @stages[index], old @position, @position)
     }
   }
+  // **Stranding.** A ship that's given up for lost never moves again, whatever is done with it.
+  claim every pub method {
+    if old @is_stranded() { @is_stranded() and @position == old @position }
+  }
 
 // What can happen to a stage while the ship goes from one position to another, or stays put.
 spec fn may_become(before: Stage, after: Stage, from: Position, to: Position) -> Bool {
@@ -200,6 +204,11 @@ pub fn Mission.fly(edit self, maneuver: Maneuver) -> Burn {
     if stage.thrust() <= weight { fail Refusal.too_heavy(index + 1, stage.thrust(), weight) }
   }
 
+  // A stage that can carry the whole ship could carry itself.
+  prove stage.exact_mass() <= mass
+  prove stage.thrust() > physics.weight(stage.mass(), @position.gravity_to_move_on(@moon))
+  prove not @is_stranded()
+
   physics.Outcome { fuel_used, speed_change } = physics.burn(exhaust_speed, mass, stage.fuel, to_go)
   burn = Burn { leg, stage: index, fuel_used, speed_change }
   @stages[index].draw_fuel(fuel_used)
@@ -212,6 +221,16 @@ pub fn Mission.fly(edit self, maneuver: Maneuver) -> Burn {
 pub fn Mission.fly_next(edit self) -> Burn {
   (leg, _) = @position.next_leg(@moon) else fail Refusal.mission_over
   @fly(leg.maneuver)
+}
+
+// Whether no stage within reach could fire, even with nothing but itself to carry.
+pub fn Mission.is_stranded(self) -> Bool {
+  gravity = @position.gravity_to_move_on(@moon)
+  not @stages.any(stage => {
+    stage.is_within_reach(@position.place())
+      and stage.can_fire()
+      and stage.thrust() > physics.weight(stage.mass(), gravity)
+  })
 }
 
 // ## Staging

@@ -269,7 +269,7 @@ fn Model.accepts(edit self, line: Str) -> Bool {
 
 // ## The forecast, as NOTES.md describes it
 
-data Stop { reason: Text, is_too_weak: Bool, missing: Int, burned: Int }
+data Stop { reason: Text, is_too_weak: Bool, missing: Int }
 
 // Why `burn` is refused, and what the trip takes from here.
 fn Model.stop(self) -> Stop {
@@ -290,7 +290,7 @@ fn Model.stop(self) -> Stop {
     ahead = Model { ..next, to_go: 0, burned: 1 }
   }
 
-  Stop { reason, is_too_weak, missing, burned: @burned }
+  Stop { reason, is_too_weak, missing }
 }
 
 // Types `burn` until the crew is home, and `drop` when that's refused. Wherever it arrives and
@@ -314,6 +314,19 @@ fn Model.endings(take self) -> List<Stop?> {
   [none] + after_docking
 }
 
+// Tries every maneuver with each stage that's attached or parked here, as a ship by itself.
+fn Model.is_stranded(self) -> Bool {
+  at_hand = @pieces.filter(piece => piece.spot == "ship" or (@to_go == 0 and piece.spot == @place))
+  for stage in at_hand.chunks_by(piece => piece.stage) {
+    var alone = Model { ..self, pieces: stage.map(piece => Piece { ..piece, spot: "ship" }) }
+    for maneuver in ["liftoff", "transfer", "land"] {
+      if alone.accepts(maneuver) { return false }
+    }
+  }
+
+  true
+}
+
 // The debriefing's last paragraph.
 fn Model.verdict(self) -> Text {
   moon = @moon.title
@@ -334,7 +347,7 @@ fn Model.verdict(self) -> Text {
   }
 
   best = stops.sorted_by(stop => stop.missing)[0]
-  heading = if best.burned == @burned {
+  heading = if @is_stranded() {
     "The design fell short."
   } else {
     "The design will fall short, if you fly on stage by stage and park nothing more."

@@ -113,6 +113,16 @@ pub fn Position.next_leg(self, moon: Moon) -> (Leg, ToGo)? {
   (next, next.cost(moon))
 }
 
+// The gravity that a stage's thrust has to beat for the ship to go anywhere from here.
+pub fn Position.gravity_to_move_on(self, moon: Moon) -> Int {
+  if self is :underway(leg, to_go) { return leg.gravity_to_overcome(moon, to_go) else 0 }
+  match @place() {
+    some(:home) => home_gravity
+    some(:moon) => moon.gravity
+    else => 0  // Any engine can transfer.
+  }
+}
+
 // Where the ship is, if it's free to start a maneuver, park or dock.
 pub fn Position.starting_place(self, moon: Moon) -> Place {
   match self {

@@ -51,6 +51,11 @@ fn full_stage(parts: [Part]) -> Stage {
 
 pub fn Stage.is_attached(self) -> Bool { @whereabouts is :attached }
 
+// Whether it's attached to a ship at this place, or could be docked with there.
+pub fn Stage.is_within_reach(self, place: Place?) -> Bool {
+  @is_attached() or (@whereabouts is :parked(parked_at) and parked_at == place)
+}
+
 // The mass for claims, in which a sum can't overflow.
 pub spec fn Stage.exact_mass(self) -> Int { @parts.sum(part => part.dry_mass) + @fuel }
 
