@@ -170,3 +170,15 @@ test "an unfinished maneuver says what to type next" {
   expect say(edit notebook, "show").ends_with("to go. Type 'burn'.")
   expect say(edit notebook, "burn").ends_with("to go. Type 'debrief'.")
 }
+
+test "the advice only says to burn where that would be accepted" {
+  for (ship, advice) in [
+    ("heron barrel separator drum separator finch drum pod", "Type 'drop' 2 times, then 'burn'."),
+    ("condor barrel separator wren silo pod", "Type 'debrief'."),  // The next stage is too weak.
+    ("heron barrel separator pod separator finch drum", "Type 'debrief'."),  // It's over the crew.
+  ] {
+    var notebook = notebook_after(["add {ship}", "mission pip"])
+    expect say(edit notebook, "liftoff").cut_text("to go. ").1 == advice
+    expect not say(edit notebook, "land").contains("Type 'burn'")
+  }
+}
