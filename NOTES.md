@@ -24,6 +24,7 @@
 - A ship may turn back from either orbit, and may land on its moon more than once. Once it lands at home, it can't fly, park or dock again in that mission.
 - Stages can be parked in several places at once. Docking costs no fuel, moves none, and puts the stages back in the design's order.
 - Before a mission is over, the debriefing flies a copy of it to the end. That burns each stage dry and drops it, drops a stage that's too weak to land on the moon, and parks nothing. It docks with what's parked where the ship is, or anywhere along the way, if that helps.
+- In the middle of a maneuver, the advice is what that copy does next: the drops and the burn, or `debrief` if it can go no farther.
 - The debriefing only says outright that the design fell short once no stage that's attached, or parked where the ship is, could fire even by itself. Until then it says what will happen if she flies on.
 - Capitals, extra spaces and blank lines don't matter. A line that isn't a command is refused, and the connection stays open.
 - A ship has 200 parts at most, and a line has 4,096 characters of plain ASCII at most.

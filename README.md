@@ -80,7 +80,7 @@ Random missions, and generated ships, are typed into a notebook beside a plain m
 - where the replies say that the ship and each stage are, and what they say to type next
 - what the debriefing says each stage supplied, and its whole verdict, including the forecast
 
-The same missions hold the replies to their word, with no model: flying on or docking never gets a ship farther than the debriefing said, and "The design fell short" is final.
+The same missions hold the replies to their word, with no model: what they say to type is accepted, flying on or docking never gets a ship farther than the debriefing said, and "The design fell short" is final.
 
 Example tests cover the rocket equation where it's within a hair of a whole m/s, the parsing, the rest of the wording, and connections, including that a line that isn't a command changes nothing. A script flies the largest ship on the built server, for 200 callers at once.
 

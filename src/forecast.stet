@@ -65,6 +65,14 @@ pub fn Shortfall.to_get_home(self, moon: Moon) -> Int {
   @to_go + Leg.all[Int(@leg) + 1..].sum(leg => leg.cost(moon))
 }
 
+// How many stages the forecast drops before its first burn. It's none if it makes no burn.
+pub fn drops_before_next_burn(mission: Mission) -> Size? {
+  var stand_in = copy mission
+  _ = fly_on(edit stand_in, [])
+  next = try stand_in.burns.get(mission.burns.size)
+  mission.stages[..next.stage].count(stage => stage.is_attached())
+}
+
 data Rehearsal { end: Position, shortfall: Shortfall? }
 
 fn rehearse(mission: Mission, plan: [Leg]) -> Rehearsal {

@@ -113,14 +113,15 @@ fn Model.situation(self) -> Text {
 }
 
 fn Model.advice(self) -> Text {
-  stages = @ship().chunks_by(piece => piece.stage)
-  if can_fire(stages[0]) { return "Type 'burn'." }
-  has_cabin_above = stages[1..].any(pieces => pieces.any(piece => piece.part.kind is :cabin))
-  if has_cabin_above and stages.any(can_fire) {
-    "Type 'drop', then 'burn'."
-  } else {
-    "Type 'debrief'."
+  var model = copy self, drops = 0
+  while not model.accepts("burn") {
+    is_worth_dropping = model.place == "moon" or not can_fire(model.lowest_stage())
+    if not (is_worth_dropping and model.accepts("drop")) { return "Type 'debrief'." }
+    drops += 1
   }
+
+  if drops == 0 { return "Type 'burn'." }
+  if drops == 1 { "Type 'drop', then 'burn'." } else { "Type 'drop' {drops} times, then 'burn'." }
 }
 
 fn can_fire(stage: [Piece]) -> Bool {

@@ -121,8 +121,7 @@ test "a burn says what it took, what it gave and what's left to do" {
     "Stage 1 burned 56,000 kg for 8,511 m/s, and is dry.",
     "The liftoff from home has 889 m/s to go. Type 'debrief'.",
   ]
-  expect say(edit notebook, "land")
-    == "Refused: the liftoff from home isn't finished. Type 'burn' to carry on."
+  expect say(edit notebook, "land") == "Refused: the liftoff from home isn't finished. Try 'show'."
   expect say(edit notebook, "burn")
     == "Refused: stage 1 has no fuel, and can't draw any across a separator."
 }

@@ -38,7 +38,7 @@ pub fn Refusal.explanation(self) -> Text {
     :in_workshop => "you're in the workshop. Type 'mission MOON' to fly."
     :mission_over => "the crew is home, so this mission is over."
     :wrong_place(maneuver, place) => "'{maneuver}' makes no sense while the ship is {place}."
-    :unfinished(leg) => "the {leg} isn't finished. Type 'burn' to carry on."
+    :unfinished(leg) => "the {leg} isn't finished. Try 'show'."
     :no_engine(number) => "stage {number} has no engine."
     :no_fuel(number) => "stage {number} has no fuel, and can't draw any across a separator."
     :too_heavy(number, thrust, weight) => "stage {number}'s thrust of {force(thrust)} doesn't exceed the ship's weight of {force(weight)}."

@@ -1,5 +1,6 @@
 // What the designer is told while she flies.
 import unicode
+import ./forecast
 import ./mission { Burn, Mission }
 import ./route { Moon }
 import ./stage { Stage }
@@ -65,8 +66,11 @@ fn situation(mission: Mission) -> Text {
   "The ship is {place.phrase(moon)}. Next is '{leg.maneuver.name}', which takes {speed(to_go)}."
 }
 
-fn advice_when_underway(mission: Mission) -> Str {
-  if mission.stages[mission.lowest_stage()].can_fire() { return "Type 'burn'." }
-  has_another = mission.stages.any(stage => stage.is_attached() and stage.can_fire())
-  if has_another and mission.can_drop() { "Type 'drop', then 'burn'." } else { "Type 'debrief'." }
+fn advice_when_underway(mission: Mission) -> Text {
+  match forecast.drops_before_next_burn(mission) {
+    none => "Type 'debrief'."
+    some(0) => "Type 'burn'."
+    some(1) => "Type 'drop', then 'burn'."
+    some(drops) => "Type 'drop' {drops} times, then 'burn'."
+  }
 }
