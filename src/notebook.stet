@@ -38,6 +38,14 @@ pub fn Notebook.run(edit self, command: Command) -> Text {
     after.stages.map(stage => stage.parts) == before.stages.map(stage => stage.parts)
   }
 
+  // Nor does it start the mission again: no burn is undone, and no dropped stage comes back.
+  claim if old @mission is some(before) and @mission is some(after) {
+    after.burns.first_items(before.burns.size) == before.burns
+      and every index, stage in before.stages {
+        if stage.whereabouts is :dropped { after.stages[index] == stage }
+      }
+  }
+
   match command {
     :change(change) => @change_design(change)
     :start_mission(moon) => @start_mission(moon)
