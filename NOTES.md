@@ -4,6 +4,9 @@
 - **Should a notebook outlive its connection?** SPEC.md mentions neither saving nor accounts, so each connection has its own notebook, in memory. To keep a ship, the designer copies the one line that rebuilds it.
 - **Which half waits when she "leaves a lander"?** Either may. She can park the lander and fly on, or park the mother ship and fly the lander.
 - **Does thrust matter once the ship has left the ground?** SPEC.md only speaks of a liftoff. Taken alone, that lets one firecracker of a stage lift a ship that could never climb. So thrust also has to exceed weight for a stage that's lit in the first third of a liftoff, or during a landing on a moon.
+- **Should the forecast park a mother ship for her?** It parks nothing, and says so. So a ship that only gets home by leaving half of itself in orbit is told that it "will fall short" until she has parked that half. The alternative is to search the ways of parking too.
+- **Who is blamed when neither a tug nor the lander above it can land?** The tug is, as too weak, even if the lander only lacks fuel. The alternative is to name whichever gets farther.
+- **Has a ship that turns back without landing fallen short?** On its way home it's told "Nothing has fallen short" if it can get there, and at home that it didn't land. The alternative is to keep naming the landing that it missed.
 
 ## Rules that must always hold
 1. No mass appears or vanishes. What's attached, parked, dropped and burned always adds up to the launch mass.
@@ -26,6 +29,6 @@
 - Before a mission is over, the debriefing flies a copy of it to the end. That burns each stage dry and drops it, drops a stage that's too weak to land on the moon, and parks nothing. It docks with what's parked where the ship is, or anywhere along the way, if that helps.
 - In the middle of a maneuver, the advice is what that copy does next: the drops and the burn, or `debrief` if it can go no farther.
 - The debriefing only says outright that the design fell short once no stage that's attached, or parked where the ship is, could fire even by itself. Until then it says what will happen if she flies on.
-- Capitals, extra spaces and blank lines don't matter. A line that isn't a command is refused, and the connection stays open.
+- Capitals, extra spaces and blank lines don't matter. A line that isn't a command is refused, and the connection stays open. A last line with no newline is ignored.
 - A ship has 200 parts at most, and a line has 4,096 characters of plain ASCII at most.
 - The server hangs up after an hour of silence. Then, and when it shuts down, it first sends the line that builds the ship again.

@@ -4,7 +4,7 @@ Could your spaceship reach a moon and come home? This is a TCP server where you 
     stet build
     tmp/main --listen 127.0.0.1:9000
 
-Then, in another terminal, run `nc 127.0.0.1 9000`. Each connection has a notebook of its own. Nothing is saved, so `show` and `quit` give you a line that builds your ship again.
+Then, in another terminal, run `nc 127.0.0.1 9000`. Each connection has a notebook of its own. Nothing is saved, so `quit`, and `show` in the workshop, give you a line that builds your ship again.
 
 ## A first flight
 Type these lines. Parts are stacked from the ground up, and a separator ends a stage.
@@ -63,7 +63,7 @@ The proofs are about the notebook's and the mission's state, for commands that r
 - Attached, parked, dropped and burned mass always add up to the launch mass, which is the mass of the design's parts.
 - An engine never draws fuel across a separator. A burn takes fuel only from the lowest attached stage, which has to have an engine of its own.
 - A ship whose lowest stage has fuel lifts off, from home or from a moon, exactly when that stage's thrust exceeds the ship's weight there. Nothing else gets it off the ground.
-- No command changes the design or a stage's parts during a mission.
+- No command changes the design or a stage's parts during a mission, or undoes a burn.
 - A burn gives no more speed than the program's rocket equation says. The exhaust speed that goes into it is exactly the engines' thrust over their fuel flow, and is never more than the best engine's. The equation itself, a logarithm in floating point, is only tested.
 - The ship gets just as far as its burns take it. Each maneuver starts where the last one ended, and is finished when its burns add up to its cost, and not before. A burn only stops short if its stage is dry.
 - Parking leaves exactly the attached stages on that side, where the ship is. Docking brings back exactly the stages that were parked at that place, with the fuel that they had, and is never refused there until the crew is home. Nothing else brings a stage back, and a dropped one stays dropped.
@@ -78,7 +78,7 @@ Random missions, and generated ships, are typed into a notebook beside a plain m
 - the fuel and speed of each burn, and the workshop's figures for each stage
 - the thrust needed after leaving the ground, and when `drop` and `park` are allowed
 - where the replies say that the ship and each stage are, and what they say to type next
-- what the debriefing says each stage supplied, and its whole verdict, including the forecast
+- what the debriefing says each stage supplied, and its whole verdict, including the forecast and when a ship counts as stranded
 
 The same missions hold the replies to their word, with no model: what they say to type is accepted, flying on or docking never gets a ship farther than the debriefing said, and "The design fell short" is final.
 
