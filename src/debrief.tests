@@ -214,3 +214,34 @@ test "a design isn't said to have fallen short while its lander can still make t
   expect verdict_after(to_luma.map(line => line[..]))[0]
     == "The design will fall short, if you fly on stage by stage and park nothing more."
 }
+
+const forecast_heading =
+  "The design will fall short, if you fly on stage by stage and park nothing more."
+
+// Its third stage gets to Gorm, and is too weak to land there.
+const gorm_tug =
+  "add roc roc tower tower separator heron heron silo separator moth barrel separator"
+
+test "a tug isn't blamed for a landing that its lander gets farther with" {
+  small_tug = "add roc tower separator heron barrel separator moth barrel separator"
+  expect verdict_after(["{small_tug} finch drum pod", "mission gorm"]) == [
+    forecast_heading,
+    "The engines have no fuel for the last 223 m/s of the landing on Gorm.",
+    "From there, the rest of the trip takes 5,423 m/s.",
+  ]
+
+  // Stage 4 gives 223 m/s.
+  expect verdict_after(["{gorm_tug} finch flask separator wren drum capsule", "mission gorm"]) == [
+    forecast_heading,
+    "Stage 5 is too weak for the landing on Gorm: 16,000 N against a weight of 26,122 N.",
+    "From there, the rest of the trip takes 8,677 m/s.",
+  ]
+}
+
+test "of several stages that are too weak to get any farther, the lowest is named" {
+  expect verdict_after(["{gorm_tug} wren drum capsule", "mission gorm"]) == [
+    forecast_heading,
+    "Stage 3 is too weak for the landing on Gorm: 25,000 N against a weight of 41,092 N.",
+    "From there, the rest of the trip takes 8,900 m/s.",
+  ]
+}
