@@ -78,6 +78,13 @@ data Rehearsal { end: Position, shortfall: Shortfall? }
 fn rehearse(mission: Mission, plan: [Leg]) -> Rehearsal {
   claim succeeds and (result.shortfall is none) == (result.end is :after(:reentry))
 
+  // A shortfall is just what the copy was left with where it stopped.
+  claim if succeeds and result.shortfall is some(shortfall) {
+    result.end.next_leg(mission.moon) is some((leg, to_go))
+      and shortfall.leg == leg
+      and shortfall.to_go == to_go
+  }
+
   var stand_in = copy mission
   shortfall = fly_on(edit stand_in, plan)
   Rehearsal { end: stand_in.position, shortfall }

@@ -309,7 +309,10 @@ fn Model.endings(take self) -> List<Stop?> {
     is_landing = model.started(model.next_maneuver())?.place == "moon"
     if is_landing and stop.is_too_weak { weak_landers.push(stop) }
     if (is_landing or not stop.is_too_weak) and model.accepts("drop") { continue }
-    return [some(if is_landing { weak_landers.first() else stop } else { stop })] + after_docking
+
+    // A weak stage is only named if the ship got no farther after it.
+    blamed = weak_landers.first_where(weak => weak.missing == stop.missing) else stop
+    return [some(blamed)] + after_docking
   }
 
   [none] + after_docking
@@ -467,6 +470,28 @@ test "the forecast agrees with the model, whatever is waiting in each orbit" {
   for line in ["burn", "burn", "burn", "dock", "drop", "burn"] {
     _ = type_into_both(edit notebook, edit model, line)
   }
+}
+
+// Random missions seldom stop partway down, with a stage that's too weak behind them.
+test "the forecast is what flying on leaves, whatever is stacked on a tug" {
+  set_time_limit(120s)
+  upper_stages: List<List<Part>> = [
+    [:moth, :flask],
+    [:wren, :drum],
+    [:finch, :flask],
+    [:finch, :drum],
+    [:finch],
+    [:flask],
+  ]
+  var parts = List.filled(5, Part.roc) + List.filled(9, Part.tower) + [:separator]
+  parts.extend([:heron, :heron, :heron, :heron, :tower, :tower, :separator])
+  parts.extend([:moth, :barrel, :barrel])
+  for _ in 0..3 {
+    parts += [Part.separator] + upper_stages[each(0..upper_stages.size)]
+  }
+
+  var (notebook, model) = on_the_pad(parts + [each(Part.pod, Part.capsule)], each(Moon.all))
+  promises.expect_figure_is_what_is_left(notebook, model.moon.round_trip_cost())
 }
 
 // What generated ships and commands can reach is shallow, but odd.

@@ -23,6 +23,30 @@ pub fn expect_promises_kept(notebook: Notebook, line: Str) {
   }
 }
 
+// Flies a ship from the pad, with nothing parked. What the debriefing said would be missing has to
+// be the whole trip, less what the burns gave.
+pub fn expect_figure_is_what_is_left(notebook: Notebook, round_trip: Int) {
+  var trial = copy notebook, left = round_trip
+  verdict = verdict_of(edit trial)
+  loop {
+    reply = say(edit trial, "burn")
+    if reply.starts_with("Stage") {
+      left -= speed_after(reply, " kg for ") else panic("a burn says what it gave")
+    } else if not drops_as_forecast(edit trial, reply) {
+      break
+    }
+  }
+
+  expect speed_missing(verdict) == left
+}
+
+// Drops a stage whose burn was refused, unless it's too weak for a liftoff or is the crew's last.
+fn drops_as_forecast(edit notebook: Notebook, refusal: Str) -> Bool {
+  page = say(edit notebook, "show")
+  if refusal.contains("thrust") and page.contains("liftoff") { return false }
+  say(edit notebook, "drop").starts_with("Dropped")
+}
+
 // Follows advice such as "Type 'drop' 2 times, then 'burn'." None of it may be refused.
 fn expect_advice_works(notebook: Notebook, reply: Str) {
   advice = reply.cut_text("Type ").1 else return
@@ -40,8 +64,9 @@ fn verdict_of(edit notebook: Notebook) -> Text {
   say(edit notebook, "debrief").split_text("\n\n").last() else panic("the reply is empty")
 }
 
-fn speed_missing(verdict: Str) -> Int {
-  (_, rest) = verdict.cut_text("the rest of the trip takes ")
-  speed = rest else return 0
-  speed.trim_suffix(" m/s.").replace(",", "").to_int() else panic("it's a number")
+fn speed_missing(verdict: Str) -> Int { speed_after(verdict, "the rest of the trip takes ") else 0 }
+
+fn speed_after(reply: Str, words: Str) -> Int? {
+  rest = try reply.cut_text(words).1
+  rest.cut(' ').0.replace(",", "").to_int() else panic("it's a number")
 }
