@@ -169,7 +169,7 @@ test "the forecast finds the only choice of dockings that gets home" {
     == ["Nothing has fallen short. The ship has what it takes to finish the trip."]
 }
 
-test "a tug that's too weak to land is only blamed if there's no lander above it" {
+test "a tug that's too weak to land is only blamed if nothing above it gets farther" {
   tug =
     "add roc roc roc tower tower tower tower tower separator heron heron heron heron silo silo silo"
       + " separator moth barrel barrel separator"
@@ -236,6 +236,20 @@ test "a tug isn't blamed for a landing that its lander gets farther with" {
     "Stage 5 is too weak for the landing on Gorm: 16,000 N against a weight of 26,122 N.",
     "From there, the rest of the trip takes 8,677 m/s.",
   ]
+}
+
+test "a burn that gives less than 1 m/s doesn't get the ship any farther" {
+  // The lander comes back from Luma with 1 kg of fuel, and the tug takes it there a second time.
+  lines: List<Text> = [
+    "add{" roc".repeat(5)}{" tower".repeat(9)} separator{" heron".repeat(4)} tower tower separator",
+    "add moth silo separator finch drum drum drum pod pod pod",
+    "mission luma",
+  ]
+  flight = "liftoff,drop,burn,drop,transfer,park below 4,land,liftoff,dock,transfer,transfer"
+  var notebook = notebook_after(lines.map(line => line[..]) + flight.split(',').list())
+  expect say(edit notebook, "debrief").contains("Stage 3 is too weak for the landing on Luma")
+  _ = say(edit notebook, "drop")
+  expect say(edit notebook, "land").starts_with("Stage 4 burned 1 kg for 0 m/s")
 }
 
 test "of several stages that are too weak to get any farther, the lowest is named" {

@@ -65,6 +65,11 @@ pub fn Shortfall.to_get_home(self, moon: Moon) -> Int {
   @to_go + Leg.all[Int(@leg) + 1..].sum(leg => leg.cost(moon))
 }
 
+// Whether it's the leg that a ship at this position goes on with, and what's left of it.
+spec fn Shortfall.is_left_at(self, position: Position, moon: Moon) -> Bool {
+  position.next_leg(moon) is some((leg, to_go)) and @leg == leg and @to_go == to_go
+}
+
 // How many stages the forecast drops before its first burn. It's none if it makes no burn.
 pub fn drops_before_next_burn(mission: Mission) -> Size? {
   var stand_in = copy mission
@@ -80,9 +85,7 @@ fn rehearse(mission: Mission, plan: [Leg]) -> Rehearsal {
 
   // A shortfall is just what the copy was left with where it stopped.
   claim if succeeds and result.shortfall is some(shortfall) {
-    result.end.next_leg(mission.moon) is some((leg, to_go))
-      and shortfall.leg == leg
-      and shortfall.to_go == to_go
+    shortfall.is_left_at(result.end, mission.moon)
   }
 
   var stand_in = copy mission
@@ -93,9 +96,13 @@ fn rehearse(mission: Mission, plan: [Leg]) -> Rehearsal {
 fn fly_on(edit mission: Mission, plan: [Leg]) -> Shortfall? {
   claim terminates
   claim succeeds and (result is none) == (mission.position is :after(:reentry))
+  claim if succeeds and result is some(shortfall) {
+    shortfall.is_left_at(mission.position, old mission.moon)
+  }
 
   var too_weak_to_land: Shortfall? = none
   loop {
+    invariant if too_weak_to_land is some(lower) { lower.leg is :descent }
     decreases left_to_spend(mission.stages)
 
     spec at_start = left_to_spend(mission.stages)
@@ -106,13 +113,14 @@ fn fly_on(edit mission: Mission, plan: [Leg]) -> Shortfall? {
 
     prove left_to_spend(mission.stages) == at_start
     cause = burn_or_drop(edit mission) else continue
-    shortfall = Shortfall { leg, to_go, cause }
+    var shortfall = Shortfall { leg, to_go, cause }
     if leg is not :descent { return shortfall }
 
     // A weak stage may be a tug that was never meant to land. It's only to blame if the stages
-    // above it can't land either.
-    if cause is :out_of_fuel or not mission.can_drop() { return too_weak_to_land else shortfall }
-    too_weak_to_land = too_weak_to_land else shortfall
+    // above it get the ship no farther.
+    if too_weak_to_land is some(lower) and lower.to_go == to_go { shortfall = lower }
+    if cause is :out_of_fuel or not mission.can_drop() { return shortfall }
+    too_weak_to_land = shortfall
     _ = mission.drop() catch _ { panic("there's a cabin above it") }
     prove left_to_spend(mission.stages) < at_start
   }
