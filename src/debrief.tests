@@ -186,9 +186,6 @@ test "a tug that's too weak to land is only blamed if nothing above it gets fart
 }
 
 test "the forecast counts on stages that are parked on the way out" {
-  can_finish: List<Text> = [
-    "Nothing has fallen short. The ship has what it takes to finish the trip.",
-  ]
   expect verdict_after([luma_ship, "mission luma", "park below 4"]) == can_finish
   expect verdict_from_luma_orbit(["park above 3"]) == can_finish
 }
@@ -258,4 +255,31 @@ test "of several stages that are too weak to get any farther, the lowest is name
     "Stage 3 is too weak for the landing on Gorm: 25,000 N against a weight of 41,092 N.",
     "From there, the rest of the trip takes 8,900 m/s.",
   ]
+}
+
+const can_finish: List<Text> = [
+  "Nothing has fallen short. The ship has what it takes to finish the trip.",
+]
+
+// It can land on Pip and get home, but not on Luma.
+fn verdict_of_moth_ship(moon: Str, from_moon_orbit: [Str]) -> List<Text> {
+  launch = [
+    "add condor silo separator moth barrel pod",
+    "mission {moon}",
+    "liftoff",
+    "drop",
+    "burn",
+  ]
+  verdict_after(launch.map(line => line[..]) + ["transfer"] + from_moon_orbit)
+}
+
+test "a ship that turns back without landing is told so" {
+  expect verdict_of_moth_ship("luma", ["transfer"])
+    == ["The ship can get home, but it turned back without landing on Luma."]
+  expect verdict_of_moth_ship("luma", ["transfer", "land"])
+    == ["The ship circled Luma and came home, but didn't land there."]
+}
+
+test "a ship that has landed hasn't turned back" {
+  expect verdict_of_moth_ship("pip", ["land", "liftoff", "transfer"]) == can_finish
 }
