@@ -343,12 +343,16 @@ fn Model.verdict(self) -> Text {
     return "The ship circled {moon} and came home, but didn't land there."
   }
 
-  var stops = List<Stop>()
-  for ending in @endings() {
-    stops.push(
-      ending else return "Nothing has fallen short. The ship has what it takes to finish the trip."
-    )
+  has_turned_back = not @places_reached.has("moon")
+    and (@maneuver[..], @place[..]) is ("transfer", "home orbit") | ("land", "home")
+  if_it_gets_home: Text = if has_turned_back {
+    "The ship can get home, but it turned back without landing on {moon}."
+  } else {
+    "Nothing has fallen short. The ship has what it takes to finish the trip."
   }
+
+  var stops = List<Stop>()
+  for ending in @endings() { stops.push(ending else return if_it_gets_home) }
 
   best = stops.sorted_by(stop => stop.missing)[0]
   heading = if @is_stranded() {

@@ -17,10 +17,26 @@ pub fn expect_promises_kept(notebook: Notebook, line: Str) {
   // She can't get farther than the debriefing said, just by flying on and docking.
   if line is "burn" | "dock" { expect speed_missing(next_verdict) >= speed_missing(verdict) }
 
+  // If she's told that nothing has fallen short, the trip can still end with a landing made.
+  if verdict.starts_with("Nothing has fallen short") { expect can_work(notebook) }
+
   // A verdict with no 'if' in it is final, whatever she types.
   if is_final(verdict) {
     expect not reply.contains(" burned ") and is_final(next_verdict)
   }
+}
+
+// Whether flying on, with any choice of dockings, ends in "It worked!".
+fn can_work(notebook: Notebook) -> Bool {
+  var trial = copy notebook
+  loop {
+    var docked = copy trial
+    if say(edit docked, "dock").starts_with("Docked") and can_work(docked) { return true }
+    reply = say(edit trial, "burn")
+    if reply.starts_with("Refused") and not drops_as_forecast(edit trial, reply) { break }
+  }
+
+  verdict_of(edit trial).starts_with("It worked!")
 }
 
 // Flies a ship from the pad, with nothing parked. What the debriefing said would be missing has to
