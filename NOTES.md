@@ -5,7 +5,6 @@
 - **Which half waits when she "leaves a lander"?** Either may. She can park the lander and fly on, or park the mother ship and fly the lander.
 - **Does thrust matter once the ship has left the ground?** SPEC.md only speaks of a liftoff. Taken alone, that lets one firecracker of a stage lift a ship that could never climb. So thrust also has to exceed weight for a stage that's lit in the first third of a liftoff, or during a landing on a moon.
 - **Should the forecast park a mother ship for her?** It parks nothing, and says so. So a ship that only gets home by leaving half of itself in orbit is told that it "will fall short" until she has parked that half. The alternative is to search the ways of parking too.
-- **Has a ship that turns back without landing fallen short?** On its way home it's told "Nothing has fallen short" if it can get there, and at home that it didn't land. The alternative is to keep naming the landing that it missed.
 
 ## Rules that must always hold
 1. No mass appears or vanishes. What's attached, parked, dropped and burned always adds up to the launch mass.
@@ -16,6 +15,7 @@
 6. I can only rejoin a lander at the place where I left it.
 7. A command that's refused changes nothing.
 8. When the debriefing says that my ship will fall short, the figure is just what I'd be left with by flying as it supposes.
+9. I'm never told "Nothing has fallen short" unless my ship has landed on its moon, or will by flying on.
 
 ## Other rules
 - A separator belongs to the stage below it, and falls away with that stage. Stages are numbered from the ground up, and keep their numbers all through a mission.
@@ -28,6 +28,7 @@
 - Stages can be parked in several places at once. Docking costs no fuel, moves none, and puts the stages back in the design's order.
 - Before a mission is over, the debriefing flies a copy of it to the end. That burns each stage dry and drops it, drops a stage that's too weak to land on the moon, and parks nothing. It docks with what's parked where the ship is, or anywhere along the way, if that helps.
 - The verdict gives the place where that copy really stops, and the cause there. A stage that's too weak to land is only named when no stage above it gets the ship any farther, by 1 m/s or more. If that's true of several, it's the lowest.
+- A ship has turned back if it has never landed on its moon in this mission, and the last maneuver that it began is the transfer home or the landing at home. If it isn't home yet and can get there, the whole verdict is "The ship can get home, but it turned back without landing on Luma.", with its moon's name.
 - In the middle of a maneuver, the advice is what that copy does next: the drops and the burn, or `debrief` if it can go no farther.
 - The debriefing only says outright that the design fell short once no stage that's attached, or parked where the ship is, could fire even by itself. Until then it says what will happen if she flies on.
 - Capitals, extra spaces and blank lines don't matter. A line that isn't a command is refused, and the connection stays open. A last line with no newline is ignored.

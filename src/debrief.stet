@@ -49,8 +49,7 @@ fn supplied_by(mission: Mission, stage: Size) -> Int {
 
 fn verdict(mission: Mission) -> Text {
   if mission.position is :after(:reentry) { return homecoming(mission) }
-  shortfall = forecast.shortfall(mission)
-    else return "Nothing has fallen short. The ship has what it takes to finish the trip."
+  shortfall = forecast.shortfall(mission) else return way_home(mission)
   heading = if mission.is_stranded() {
     "The design fell short."
   } else {
@@ -59,6 +58,15 @@ fn verdict(mission: Mission) -> Text {
 
   missing = speed(shortfall.to_get_home(mission.moon))
   "{heading}\n{explanation(mission, shortfall)}\nFrom there, the rest of the trip takes {missing}."
+}
+
+// For a ship that isn't home yet, and can get there.
+fn way_home(mission: Mission) -> Text {
+  if mission.has_turned_back() {
+    "The ship can get home, but it turned back without landing on {mission.moon.title}."
+  } else {
+    "Nothing has fallen short. The ship has what it takes to finish the trip."
+  }
 }
 
 fn explanation(mission: Mission, shortfall: Shortfall) -> Text {

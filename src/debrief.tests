@@ -283,3 +283,35 @@ test "a ship that turns back without landing is told so" {
 test "a ship that has landed hasn't turned back" {
   expect verdict_of_moth_ship("pip", ["land", "liftoff", "transfer"]) == can_finish
 }
+
+fn verdict_from_home_orbit(top: Str, lines: [Str]) -> List<Text> {
+  launch: List<Text> = [
+    "add{" roc".repeat(5)}{" tower".repeat(9)} separator{" heron".repeat(4)} tower tower separator",
+    "add {top}",
+    "mission pip",
+    "liftoff",
+    "drop",
+    "burn",
+    "drop",
+  ]
+  verdict_after(launch.map(line => line[..]) + lines)
+}
+
+test "a ship that begins to land at home has turned back, and is told so if it can get there" {
+  expect verdict_from_home_orbit("wren flask separator wren flask habitat habitat", ["land"])
+    == ["The ship can get home, but it turned back without landing on Pip."]
+  expect verdict_from_home_orbit("wren flask habitat habitat", ["land"]) == [
+    "The design fell short.",
+    "The engines have no fuel for the last 32 m/s of the landing at home.",
+    "From there, the rest of the trip takes 32 m/s.",
+  ]
+}
+
+test "a ship that sets out for the moon again is forecast to land there" {
+  there_and_back: List<Str> = ["transfer", "transfer"]
+  expect verdict_from_home_orbit("moth barrel pod", there_and_back)
+    == ["The ship can get home, but it turned back without landing on Pip."]
+  expect verdict_from_home_orbit("moth barrel pod", there_and_back + ["transfer"]) == can_finish
+  expect verdict_of_moth_ship("luma", there_and_back)[1]
+    == "The engines have no fuel for the last 2,367 m/s of the transfer to Luma."
+}

@@ -233,6 +233,11 @@ pub fn Mission.is_stranded(self) -> Bool {
   })
 }
 
+// Whether the last maneuver that it began leads home, although it has never landed on the moon.
+pub fn Mission.has_turned_back(self) -> Bool {
+  @burns.last()?.leg is some(:inbound | :reentry) and not @burns.any(burn => burn.leg is :descent)
+}
+
 // ## Staging
 
 // Lets go of the lowest stage for good, with any fuel that's left in it, and returns its index.
