@@ -70,7 +70,7 @@ The proofs are about the notebook's and the mission's state, for commands that r
 - The ship that you fly always has a cabin.
 - A command that the notebook refuses changes nothing.
 - Once a ship counts as stranded, nothing moves it again. That "The design fell short" is kept for such a ship is only tested.
-- The forecast can't loop forever. It only finds that the ship can get home if a copy of the ship has flown there under all of these rules. Otherwise it reports whichever of its tries has the least left to go. How it docks and flies in each try, and the figures and the cause that it gives, are only tested.
+- The forecast can't loop forever. It only finds that the ship can get home if a copy of the ship has flown there under all of these rules. Unless the ship has turned back, that copy has landed on the moon as well. Otherwise it reports whichever of its tries has the least left to go, with just the maneuver that the copy stopped at and what was left of it. How it docks and flies in each try, the cause that it gives, adding on the rest of the trip, and which words the verdict uses, are only tested.
 
 ## What's only tested
 Random missions, and generated ships, are typed into a notebook beside a plain model of the rules. That covers:
@@ -78,9 +78,9 @@ Random missions, and generated ships, are typed into a notebook beside a plain m
 - the fuel and speed of each burn, and the workshop's figures for each stage
 - the thrust needed after leaving the ground, and when `drop` and `park` are allowed
 - where the replies say that the ship and each stage are, and what they say to type next
-- what the debriefing says each stage supplied, and its whole verdict, including the forecast and when a ship counts as stranded
+- what the debriefing says each stage supplied, and its whole verdict, including the forecast, which stage it names, and when a ship counts as stranded or as having turned back
 
-The same missions hold the replies to their word, with no model: what they say to type is accepted, flying on or docking never gets a ship farther than the debriefing said, and "The design fell short" is final.
+The same missions hold the replies to their word, with no model: what they say to type is accepted, flying on or docking never gets a ship farther than the debriefing said, "Nothing has fallen short" can be flown on to "It worked!", and "The design fell short" is final. Generated landers on a tug are flown from the pad, and are left with just the figure that the debriefing gave.
 
 Example tests cover the rocket equation where it's within a hair of a whole m/s, the parsing, the rest of the wording, and connections, including that a line that isn't a command changes nothing. A script flies the largest ship on the built server, for 200 callers at once.
 

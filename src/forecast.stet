@@ -43,6 +43,13 @@ pub fn shortfall(mission: Mission) -> Shortfall? {
     any plan in docking_plans(mission) { rehearse(mission, plan).end is :after(:reentry) }
   }
 
+  // That way includes a landing on the moon, unless the ship has turned back.
+  claim if succeeds and result is none and not mission.has_turned_back() {
+    any plan in docking_plans(mission) {
+      rehearse(mission, plan).end is :after(:reentry) and rehearse(mission, plan).has_landed
+    }
+  }
+
   // It only names a shortfall if no plan gets home, and then it's where the best of them ends.
   claim if succeeds and result is some(best) {
     any plan in docking_plans(mission) { rehearse(mission, plan).shortfall == best }
@@ -78,7 +85,7 @@ pub fn drops_before_next_burn(mission: Mission) -> Size? {
   mission.stages[..next.stage].count(stage => stage.is_attached())
 }
 
-data Rehearsal { end: Position, shortfall: Shortfall? }
+data Rehearsal { end: Position, has_landed: Bool, shortfall: Shortfall? }
 
 fn rehearse(mission: Mission, plan: [Leg]) -> Rehearsal {
   claim succeeds and (result.shortfall is none) == (result.end is :after(:reentry))
@@ -88,9 +95,12 @@ fn rehearse(mission: Mission, plan: [Leg]) -> Rehearsal {
     shortfall.is_left_at(result.end, mission.moon)
   }
 
+  claim if succeeds and result.shortfall is none { result.has_landed or mission.has_turned_back() }
+
   var stand_in = copy mission
   shortfall = fly_on(edit stand_in, plan)
-  Rehearsal { end: stand_in.position, shortfall }
+  has_landed = stand_in.burns.any(burn => burn.leg is :descent)
+  Rehearsal { end: stand_in.position, has_landed, shortfall }
 }
 
 fn fly_on(edit mission: Mission, plan: [Leg]) -> Shortfall? {
@@ -100,8 +110,12 @@ fn fly_on(edit mission: Mission, plan: [Leg]) -> Shortfall? {
     shortfall.is_left_at(mission.position, old mission.moon)
   }
 
+  // Flying on never turns a ship back.
+  claim if mission.has_turned_back() { old mission.has_turned_back() }
+
   var too_weak_to_land: Shortfall? = none
   loop {
+    invariant if mission.has_turned_back() { old mission.has_turned_back() }
     invariant if too_weak_to_land is some(lower) { lower.leg is :descent }
     decreases left_to_spend(mission.stages)
 
@@ -141,6 +155,8 @@ fn burn_or_drop(edit mission: Mission) -> Cause? {
     } else {
       mission == old mission
     }
+
+  claim if mission.has_turned_back() { old mission.has_turned_back() }
 
   _ = mission.fly_next() catch refusal {
     match refusal {

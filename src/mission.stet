@@ -27,6 +27,8 @@ pub type Mission {
   // **Distance.** The ship got where it is leg by leg, and its burns paid for every m/s of the way.
   claim is_unbroken(@burns, @moon)
   claim @position.leg() == @burns.last()?.leg and @position.to_go() == still_owed(@burns, @moon)
+  // **Landing.** A ship only lifts off from the moon after it has landed there.
+  claim if @position.leg() == :ascent { @burns.any(burn => burn.leg is :descent) }
   // **Crew.** The ship that's flown always has a cabin.
   claim @stages.any(stage => stage.is_attached() and stage.has_cabin())
   // **Destination.** Its gravity and distance stay the same all through the mission.
