@@ -89,6 +89,18 @@ test "a shutdown doesn't wait for an idle designer" {
   })
 }
 
+test "a shutdown in the middle of a line that's too long still gives the ship back" {
+  with_server(() => {
+    connect("ada")
+    _ = send("ada", "add heron barrel pod\n{"x".repeat(5_000)}")
+    send_sigterm()
+    reply = write_bytes("ada", "", 1s)
+    expect reply.bytes()
+      == "\nTo build your ship again: add heron barrel pod\nThe server is shutting down.\n"
+    expect reply.is_closed()
+  })
+}
+
 test "designers who type at the same time each have a notebook of their own" {
   with_server(() => {
     cabins = ["pod", "capsule", "habitat"]
