@@ -101,6 +101,32 @@ test "a shutdown in the middle of a line that's too long still gives the ship ba
   })
 }
 
+// These are around the limit on a line, around twice that, and more than a read takes at once.
+fn each_line_size() -> Int {
+  each(4_095, 4_096, 4_097, 4_098, 8_192, 8_193, 8_194, 200_000)
+}
+
+test "whatever a designer is in the middle of typing, she's given her ship before a hang-up" {
+  (first_piece, second_piece) = (each_line_size(), each("", "\r", "more"))
+  is_shutdown = each(true, false)
+  with_server(() => {
+    connect("ada")
+    _ = send("ada", "add pod\n{"x".repeat(first_piece)}")
+    expect send("ada", second_piece) == ""
+    goodbye = if is_shutdown {
+      send_sigterm()
+      "The server is shutting down."
+    } else {
+      wait(61m, jumps: 2)
+      "Nothing was typed for an hour, so the server is hanging up."
+    }
+
+    reply = write_bytes("ada", "", 1s)
+    expect reply.bytes() == "\nTo build your ship again: add pod\n{goodbye}\n"
+    expect reply.is_closed()
+  })
+}
+
 test "designers who type at the same time each have a notebook of their own" {
   with_server(() => {
     cabins = ["pod", "capsule", "habitat"]
