@@ -106,6 +106,21 @@ fn each_line_size() -> Int {
   each(4_095, 4_096, 4_097, 4_098, 8_192, 8_193, 8_194, 200_000)
 }
 
+test "a line of any length gets one reply, and the next line is read whole" {
+  (size, ending) = (each_line_size(), each("\n", "\r\n"))
+  reply: Str = if size > 4_096 {
+    "Refused: a line can have 4,096 characters at most.\n"
+  } else {
+    ""
+  }
+
+  with_server(() => {
+    connect("ada")
+    expect send("ada", "{" ".repeat(size)}{ending}add pod\n")
+      == "{reply}workshop> 1 part in 1 stage, 900 kg.\nworkshop> "
+  })
+}
+
 test "whatever a designer is in the middle of typing, she's given her ship before a hang-up" {
   (first_piece, second_piece) = (each_line_size(), each("", "\r", "more"))
   is_shutdown = each(true, false)

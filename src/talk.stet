@@ -51,8 +51,18 @@ fn converse(edit connection: listener.Connection, edit notebook: Notebook) {
 
 fn read_line(edit connection: listener.Connection) -> List<u8> {
   connection.read_line(max_line_size) catch :too_long {
-    connection.skip_line()
+    skip_long_line(edit connection)
     fail Refusal.line_too_long(max_line_size)
+  }
+}
+
+// Nothing can be sent once Connection.skip_line has been interrupted, not even a farewell. So this
+// drops the line a piece at a time, and only ever waits as it would for a short one.
+fn skip_long_line(edit connection: listener.Connection) {
+  loop {
+    connection.skip(max_line_size)
+    _ = connection.read_line(max_line_size) catch :too_long { continue }
+    return
   }
 }
 
