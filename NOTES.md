@@ -33,4 +33,5 @@
 - The debriefing only says outright that the design fell short once no stage that's attached, or parked where the ship is, could fire even by itself. Until then it says what will happen if she flies on.
 - Capitals, extra spaces and blank lines don't matter. A line that isn't a command is refused, and the connection stays open. A last line with no newline is ignored.
 - A ship has 200 parts at most, and a line has 4,096 characters of plain ASCII at most.
+- A caller who finds the server full is told so, and is hung up on. The others keep their ships.
 - The server hangs up after an hour of silence. Then, and when it shuts down, it first sends the line that builds the ship again, even in the middle of a line of any length.

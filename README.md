@@ -82,6 +82,6 @@ Random missions, and generated ships, are typed into a notebook beside a plain m
 
 The same missions hold the replies to their word, with no model: what they say to type is accepted, flying on or docking never gets a ship farther than the debriefing said, "Nothing has fallen short" can be flown on to "It worked!", and "The design fell short" is final. Generated landers on a tug are flown from the pad, and are left with just the figure that the debriefing gave.
 
-Example tests cover the rocket equation where it's within a hair of a whole m/s, the parsing, the rest of the wording, and connections, including that a line that isn't a command changes nothing. A script flies the largest ship on the built server, for 200 callers at once.
+Example tests cover the rocket equation where it's within a hair of a whole m/s, the parsing, the rest of the wording, and connections, including that a line that isn't a command changes nothing, that the server gives a ship back before it hangs up in the middle of a line, and that a caller who finds it full is told so. A script flies the largest ship on the built server, for 200 callers at once. It also fills that server, and shuts it down in the middle of a long line.
 
 The limits on a ship's parts and a line's length are checked at run time, and so are the rocket equation's inputs.

@@ -142,6 +142,37 @@ test "whatever a designer is in the middle of typing, she's given her ship befor
   })
 }
 
+// It's main's server with room for two. test/run.stet fills the real one.
+fn small_server() -> u8 {
+  options = listener.Options { ..talk.options, max_connections: 2 }
+  has_listened = listener.serve(
+    "127.0.0.1",
+    scenarios.port,
+    options,
+    _ => {},
+    connection => talk.handle_connection(edit connection),
+    talk.send_goodbye,
+  )
+  if has_listened { 0 } else { 1 }
+}
+
+test "a caller who finds the server full is told so, and the others keep their ships" {
+  scenarios.run(small_server, () => {
+    for name in ["ada", "bea"] {
+      connect(name)
+      _ = send(name, "add pod\n")
+    }
+
+    reply = write_bytes("cleo", "", 1s)
+    expect reply.bytes() == "The server is full. Try again later.\n"
+    expect reply.is_closed()
+
+    expect send("ada", "quit\n") == "To build your ship again: add pod\nGoodbye.\n"
+    connect("dora")
+    expect send("bea", "show\n").contains("To build it again: add pod\n")
+  })
+}
+
 test "designers who type at the same time each have a notebook of their own" {
   with_server(() => {
     cabins = ["pod", "capsule", "habitat"]

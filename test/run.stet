@@ -8,16 +8,61 @@ import tasks
 fn main() {
   program = Env.get("PROGRAM") else panic("PROGRAM isn't set")
   port = settings.port("PORT") else panic("PORT isn't set")
-  command = exec.any_program(program, ["--listen", "127.0.0.1:{port}"])
-  :started(server) = exec.start(command, exec.Start { output: :pipe, error: :inherit })
-    else panic("the server didn't start")
-  if Exec.stream(server, :output)?.next() is none { panic("the server didn't start") }
-
+  server = start_server(program, port, [])
   fly_to_pip_and_back(port)
   check_reply(converse(port, "{"x".repeat(10_000_000)}\nadd pod"), "1 part in 1 stage")
   _ = tasks.map_index(200, _ => fly_the_largest_ship(port))
 
+  stop_in_the_middle_of_a_long_line(server, port)
+
+  few_files = exec.ResourceLimit { resource: :files, soft: 128, hard: 128 }
+  small_server = start_server(program, port, [few_files])
+  fill_the_server(port, room: 80)
+  stop_server(small_server)
+}
+
+fn start_server(program: Str, port: net.Port, limits: List<exec.ResourceLimit>) -> exec.Child {
+  command = exec.any_program(program, ["--listen", "127.0.0.1:{port}"])
+  :started(server) = exec.start(command, exec.Start { output: :pipe, error: :inherit, limits })
+    else panic("the server didn't start")
+  if Exec.stream(server, :output)?.next() is none { panic("the server didn't start") }
+  server
+}
+
+fn stop_server(server: exec.Child) {
   if exec.stop(server, :term, 10s) is not :exited(0) { panic("the server didn't stop cleanly") }
+}
+
+fn stop_in_the_middle_of_a_long_line(server: exec.Child, port: net.Port) {
+  client = greeted_client(port)
+  client.add("add heron barrel pod\n{"x".repeat(5_000)}".bytes)
+  check_reply(read_to_prompt(client), "3 parts in 1 stage")
+  stop_server(server)
+  check_whole_reply(
+    read_to_end(client),
+    "\nTo build your ship again: add heron barrel pod\nThe server is shutting down.\n",
+  )
+}
+
+fn fill_the_server(port: net.Port, room: Int) {
+  var clients = List<net.Conn>()
+  for _ in 0..room {
+    client = greeted_client(port)
+    client.add("add pod\n".bytes)
+    check_reply(read_to_prompt(client), "1 part in 1 stage")
+    clients.push(client)
+  }
+
+  one_too_many = net.connect("127.0.0.1", port)
+  check_whole_reply(read_to_end(one_too_many), "The server is full. Try again later.\n")
+
+  // Each of the others still has her ship, and makes room for a newcomer when she quits.
+  for client in clients {
+    client.add("quit\n".bytes)
+    check_whole_reply(read_to_end(client), "To build your ship again: add pod\nGoodbye.\n")
+    Net.close(client)
+    _ = greeted_client(port)
+  }
 }
 
 fn fly_to_pip_and_back(port: net.Port) {
@@ -42,9 +87,33 @@ fn fly_the_largest_ship(port: net.Port) {
 fn converse(port: net.Port, lines: Str) -> Text {
   client = net.connect("127.0.0.1", port)
   client.add("{lines}\nquit\n".bytes)
+  read_to_end(client)
+}
+
+fn greeted_client(port: net.Port) -> net.Conn {
+  client = net.connect("127.0.0.1", port)
+  check_reply(read_to_prompt(client), "Rocket Staging Notebook\n")
+  client
+}
+
+fn read_to_prompt(client: net.Conn) -> Text {
+  var heard = List<u8>()
+  while not heard.ends_with("workshop> ") and client.next() is some(bytes) { heard.extend(bytes) }
+  heard.utf8_lossy()
+}
+
+// It fails if the connection is reset.
+fn read_to_end(client: net.Conn) -> Text {
   var heard = List<u8>()
   while client.next() is some(bytes) { heard.extend(bytes) }
   heard.utf8_lossy()
+}
+
+fn check_whole_reply(reply: Str, expected: Str) {
+  if reply != expected {
+    Log.line("expected just {expected}, and not {reply}")
+    panic("a reply was wrong")
+  }
 }
 
 fn check_reply(reply: Str, expected: Str) {
