@@ -1,10 +1,7 @@
 # Notes
 
 ## Open questions
-- **Should a notebook outlive its connection?** SPEC.md mentions neither saving nor accounts, so each connection has its own notebook, in memory. To keep a ship, the designer copies the one line that rebuilds it.
-- **Which half waits when she "leaves a lander"?** Either may. She can park the lander and fly on, or park the mother ship and fly the lander.
-- **Does thrust matter once the ship has left the ground?** SPEC.md only speaks of a liftoff. Taken alone, that lets one firecracker of a stage lift a ship that could never climb. So thrust also has to exceed weight for a stage that's lit in the first third of a liftoff, or during a landing on a moon.
-- **Should the forecast park a mother ship for her?** It parks nothing, and says so. So a ship that only gets home by leaving half of itself in orbit is told that it "will fall short" until she has parked that half. The alternative is to search the ways of parking too.
+None.
 
 ## Rules that must always hold
 1. No mass appears or vanishes. What's attached, parked, dropped and burned always adds up to the launch mass.
@@ -18,15 +15,19 @@
 9. I'm never told "Nothing has fallen short" unless my ship has landed on its moon, or will by flying on.
 
 ## Other rules
+- A notebook ends with its connection. To keep a ship, the designer copies the one line that builds it again.
 - A separator belongs to the stage below it, and falls away with that stage. Stages are numbered from the ground up, and keep their numbers all through a mission.
 - Only the lowest attached stage fires. All of its engines burn together, and share all of its tanks.
 - A mission needs a cabin, and `drop` and `park` are refused if they'd leave the ship without one.
 - Each maneuver costs a fixed speed change, which `moons` lists, whatever the ship's thrust. Home's air and parachutes do most of the braking on the way back, so landing there needs no particular thrust.
+- Thrust also has to exceed weight for a stage that's lit in the first third of a liftoff, or in a landing on a moon.
 - Fuel is burned in whole kilograms, rounded up, and a stage that runs dry is credited with whole m/s, rounded down. The exhaust speed of mixed engines isn't rounded, and a speed that's less than a billionth of a m/s over a whole number counts as under it.
 - A maneuver that's unfinished has to be finished before another one, and before `park` or `dock`. Stages can be dropped meanwhile.
 - A ship may turn back from either orbit, and may land on its moon more than once. Once it lands at home, it can't fly, park or dock again in that mission.
+- Either half of a ship may be parked: she can park the lander and fly on, or park the mother ship and fly the lander.
 - Stages can be parked in several places at once. Docking costs no fuel, moves none, and puts the stages back in the design's order.
-- Before a mission is over, the debriefing flies a copy of it to the end. That burns each stage dry and drops it, drops a stage that's too weak to land on the moon, and parks nothing. It docks with what's parked where the ship is, or anywhere along the way, if that helps.
+- Before a mission is over, the debriefing flies a copy of it to the end. That burns each stage dry and drops it, and drops a stage that's too weak to land on the moon. It docks with what's parked where the ship is, or anywhere along the way, if that helps.
+- That forecast parks nothing, and says so. So a ship that only gets home by leaving half of itself in orbit is told that it "will fall short" until she has parked that half.
 - The verdict gives the place where that copy really stops, and the cause there. A stage that's too weak to land is only named when no stage above it gets the ship any farther, by 1 m/s or more. If that's true of several, it's the lowest.
 - A ship has turned back if it has never landed on its moon in this mission, and the last maneuver that it began is the transfer home or the landing at home. If it isn't home yet and can get there, the whole verdict is "The ship can get home, but it turned back without landing on Luma.", with its moon's name.
 - In the middle of a maneuver, the advice is what that copy does next: the drops and the burn, or `debrief` if it can go no farther.
