@@ -70,7 +70,7 @@ The proofs are about the notebook's and the mission's state, for commands that r
 - The ship that you fly always has a cabin.
 - A command that the notebook refuses changes nothing.
 - Once a ship counts as stranded, nothing moves it again. That "The design fell short" is kept for such a ship is only tested.
-- The forecast can't loop forever. It only finds that the ship can get home if a copy of the ship has flown there under all of these rules. Unless the ship has turned back, that copy has landed on the moon as well. Otherwise it reports whichever of its tries has the least left to go, with just the maneuver that the copy stopped at and what was left of it. How it docks and flies in each try, the cause that it gives, adding on the rest of the trip, and which words the verdict uses, are only tested.
+- The forecast can't loop forever. It only finds that the ship can get home if a copy of the ship has flown there under all of these rules. Unless the ship has turned back, that copy has landed on the moon as well. If no try gets home, it reports whichever has the least left to go, with just the maneuver that the copy stopped at and what was left of it. How it docks and flies in each try, the cause that it gives, adding on the rest of the trip, and which words the verdict uses, are only tested.
 
 ## What's only tested
 Random missions, and generated ships, are typed into a notebook beside a plain model of the rules. That covers:
