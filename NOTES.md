@@ -13,6 +13,9 @@ None.
 7. A command that's refused changes nothing.
 8. When the debriefing says that my ship will fall short, the figure is just what I'd be left with by flying as it supposes.
 9. I'm never told "Nothing has fallen short" unless my ship has landed on its moon, or will by flying on.
+10. If I type a plan's commands, none is refused, and I end just as it said: home from a landing on the moon, or short by just that figure. If I make its edit instead, my next plan's best way has just the outcome that it promised.
+11. A plan never says that my best way falls short if one of the ways that it tries gets home.
+12. Asking for a plan changes nothing.
 
 ## Other rules
 - A notebook ends with its connection. To keep a ship, the designer copies the one line that builds it again.
@@ -32,6 +35,14 @@ None.
 - A ship has turned back if it has never landed on its moon in this mission, and the last maneuver that it began is the transfer home or the landing at home. If it isn't home yet and can get there, the whole verdict is "The ship can get home, but it turned back without landing on Luma.", with its moon's name.
 - In the middle of a maneuver, the advice is what that copy does next: the drops and the burn, or `debrief` if it can go no farther.
 - The debriefing only says outright that the design fell short once no stage that's attached, or parked where the ship is, could fire even by itself. Until then it says what will happen if she flies on.
+- `plan MOON` is refused whenever `mission MOON` would be. Any ship gets its plan within two seconds.
+- Each of a plan's ways starts on the pad with full tanks, and is flown stage by stage, as the debriefing supposes. In both, a stage that's too weak for a liftoff ends the flight.
+- A way's outcome is "825 m/s short.", with what the rest of the trip takes, or "home with 68 m/s to spare." What's to spare is what the ship could still get, once home, by burning each attached stage dry and dropping it, from the lowest up to the highest that has a cabin, whatever the thrust. Each stage's share is rounded down. It may be 0.
+- The best way gets home with the most to spare or, if none gets home, is the least short. Ties go to parking nothing, then the lowest stage number, then `above`.
+- A plan's lines are the outcome of parking nothing; that of the best way, if it parks; the debriefing's line for the cause, if the best way falls short; that way's commands; and the edit that helps most, if it falls short and the ship has 12 stages or fewer.
+- A plan's commands run from `mission` to the last burn. A maneuver is begun by its name and carried on by `burn`. A stage is only dropped when it can't make the next burn, and a `park` or `dock` comes before that drop.
+- A plan tries each of these edits that the workshop would accept, one at a time: any engine at the bottom of any stage, any tank just above a stage's highest engine, and removing any one tank or engine.
+- It names the edit whose best way is least short, where any that gets home counts as 0. Ties go to the lightest ship at launch, then the lowest slot. If none leaves the ship less short than it is, the line is "Adding or removing one tank or engine wouldn't help."
 - Capitals, extra spaces and blank lines don't matter. A line that isn't a command is refused, and the connection stays open. A last line with no newline is ignored.
 - A ship has 200 parts at most, and a line has 4,096 characters of plain ASCII at most.
 - A caller who finds the server full is told so, and is hung up on. The others keep their ships.
