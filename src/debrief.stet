@@ -2,6 +2,7 @@
 import unicode
 import ./forecast { Shortfall }
 import ./mission { Mission }
+import ./route { Moon }
 import ./status
 import ./units { force, kg, speed }
 
@@ -57,7 +58,8 @@ fn verdict(mission: Mission) -> Text {
   }
 
   missing = speed(shortfall.to_get_home(mission.moon))
-  "{heading}\n{explanation(mission, shortfall)}\nFrom there, the rest of the trip takes {missing}."
+  cause = explanation(shortfall, mission.moon)
+  "{heading}\n{cause}\nFrom there, the rest of the trip takes {missing}."
 }
 
 // For a ship that isn't home yet, and can get there.
@@ -69,8 +71,8 @@ fn way_home(mission: Mission) -> Text {
   }
 }
 
-fn explanation(mission: Mission, shortfall: Shortfall) -> Text {
-  leg = shortfall.leg.title(mission.moon)
+pub fn explanation(shortfall: Shortfall, moon: Moon) -> Text {
+  leg = shortfall.leg.title(moon)
   match shortfall.cause {
     :out_of_fuel => "The engines have no fuel for the last {speed(shortfall.to_go)} of the {leg}."
     :too_heavy(number, thrust, weight) => "Stage {number} is too weak for the {leg}: {force(thrust)} against a weight of {force(weight)}."

@@ -85,6 +85,9 @@ pub fn drops_before_next_burn(mission: Mission) -> Size? {
   mission.stages[..next.stage].count(stage => stage.is_attached())
 }
 
+// Flies the mission itself to its end, and not a copy. Returns none if it gets home.
+pub fn fly_home(edit mission: Mission) -> Shortfall? { fly_on(edit mission, []) }
+
 data Rehearsal { end: Position, has_landed: Bool, shortfall: Shortfall? }
 
 fn rehearse(mission: Mission, plan: [Leg]) -> Rehearsal {

@@ -3,6 +3,7 @@ import ./blueprint
 import ./debrief
 import ./design { Design }
 import ./mission { Mission }
+import ./plan
 import ./protocol { Action, Change, Command }
 import ./reference
 import ./refusal { Refusal }
@@ -48,6 +49,7 @@ pub fn Notebook.run(edit self, command: Command) -> Text {
 
   match command {
     :change(change) => @change_design(change)
+    :plan(moon) => @plan_trip(moon)
     :start_mission(moon) => @start_mission(moon)
     :act(action) => @act(action)
     :debrief => debrief.page(@mission else fail Refusal.in_workshop)
@@ -70,6 +72,11 @@ fn Notebook.change_design(edit self, change: Change) -> Text {
   }
 
   blueprint.summary(@design)
+}
+
+fn Notebook.plan_trip(self, moon: Moon) -> Text {
+  if @mission is not none { fail Refusal.in_mission }
+  plan.page(@design, moon)
 }
 
 fn Notebook.start_mission(edit self, moon: Moon) -> Text {

@@ -10,6 +10,7 @@ pub table Verb | usage: Str               | summary: Str {
   insert       | "insert SLOT PART..."    | "slide parts in below the one in that slot"
   remove       | "remove SLOT"            | "take a part out"
   clear        | "clear"                  | "start again with no parts"
+  plan         | "plan MOON"              | "see how to fly there and back, or what would help"
   mission      | "mission MOON"           | "take the ship to the launch pad"
   liftoff      | "liftoff"                | "climb from the ground to orbit"
   transfer     | "transfer"               | "cross from one world's orbit to the other's"
@@ -29,6 +30,7 @@ pub table Verb | usage: Str               | summary: Str {
 
 pub type Command =
   | change(Change)
+  | plan(Moon)
   | start_mission(Moon)
   | act(Action)
   | debrief
@@ -58,7 +60,8 @@ pub fn parse(line: [u8]) -> Command? {
     (:insert, [slot, _, ..]) => :change(:insert(parse_number(slot, verb), parse_parts(words[2..])))
     (:remove, [slot]) => :change(:remove(parse_number(slot, verb)))
     (:clear, []) => :change(:clear)
-    (:mission, [name]) => :start_mission(Moon.from_name(name) else fail Refusal.unknown_moon(name))
+    (:plan, [name]) => :plan(parse_moon(name))
+    (:mission, [name]) => :start_mission(parse_moon(name))
     (:liftoff, []) => :act(:fly(:liftoff))
     (:transfer, []) => :act(:fly(:transfer))
     (:land, []) => :act(:fly(:land))
@@ -81,6 +84,8 @@ pub fn parse(line: [u8]) -> Command? {
 fn parse_parts(names: [Str]) -> List<Part> {
   names.map(name => Part.from_name(name) else fail Refusal.unknown_part(name))
 }
+
+fn parse_moon(name: Str) -> Moon { Moon.from_name(name) else fail Refusal.unknown_moon(name) }
 
 fn parse_number(word: Str, verb: Verb) -> Int {
   word.parse_digits(10) else fail Refusal.usage(verb.usage)
