@@ -85,8 +85,16 @@ pub fn drops_before_next_burn(mission: Mission) -> Size? {
   mission.stages[..next.stage].count(stage => stage.is_attached())
 }
 
-// Flies the mission itself to its end, and not a copy. Returns none if it gets home.
-pub fn fly_home(edit mission: Mission) -> Shortfall? { fly_on(edit mission, []) }
+// Flies a mission from the pad until it arrives in the moon's orbit, or can go no farther.
+pub fn fly_to_moon_orbit(edit mission: Mission) {
+  while mission.position is not :after(:outbound) {
+    if burn_or_drop(edit mission) is not none { return }
+  }
+}
+
+// Flies a mission to its end, docking before the transfer home if anything is parked there. Returns
+// none if it gets home.
+pub fn fly_home(edit mission: Mission) -> Shortfall? { fly_on(edit mission, [:inbound]) }
 
 data Rehearsal { end: Position, has_landed: Bool, shortfall: Shortfall? }
 

@@ -1,14 +1,19 @@
-// The workshop's plan for a trip: how far the design gets.
+// The workshop's plan for a trip: the best way to fly the design, and how far that gets.
 import ./debrief
 import ./design { Design }
 import ./route { Moon }
 import ./units { speed }
-import ./way { Outcome }
+import ./way { Choice, Outcome }
 
 pub fn page(design: Design, moon: Moon) -> Text {
-  outcome = way.parking_nothing(design, moon)
-  var lines: List<Text> = ["Parking nothing: {phrase(outcome)}"]
-  if outcome is :short(_, shortfall) { lines.push(debrief.explanation(shortfall, moon)) }
+  Choice { parking_nothing, best } = way.choose(design, moon)
+  var lines: List<Text> = ["Parking nothing: {phrase(parking_nothing)}"]
+  if best.parking is some(parked) {
+    command = "park {parked.side.name} {parked.stage_number}"
+    lines.push("With '{command}' at {moon.title}: {phrase(best.outcome)}")
+  }
+
+  if best.outcome is :short(_, shortfall) { lines.push(debrief.explanation(shortfall, moon)) }
   lines.join("\n")
 }
 

@@ -2,6 +2,10 @@ import ./transcript { notebook_after, say }
 
 const pip_ship = "condor silo silo separator heron barrel barrel separator wren drum pod"
 
+const tug_ship = "roc tower tower separator heron heron silo silo separator moth barrel barrel separator finch barrel capsule"
+
+const mother_ship = "roc tower separator heron silo separator moth barrel separator wren drum pod separator wren flask capsule"
+
 fn plan_for(ship: Str, moon: Str) -> List<Text> {
   var notebook = notebook_after(["add {ship}"])
   say(edit notebook, "plan {moon}").lines().map(line => copy line)
@@ -23,6 +27,29 @@ test "a ship that gets home is told what it has to spare" {
     "heron condor silo silo silo separator heron barrel barrel separator wren drum pod",
     "pip",
   ) == ["Parking nothing: home with 68 m/s to spare."]
+}
+
+test "a tug waits in orbit" {
+  expect plan_for(tug_ship, "luma") == [
+    "Parking nothing: 894 m/s short.",
+    "With 'park below 4' at Luma: home with 845 m/s to spare.",
+  ]
+}
+
+test "a mother ship on top waits in orbit, and the cause is that way's" {
+  expect plan_for(mother_ship, "luma") == [
+    "Parking nothing: 2,892 m/s short.",
+    "With 'park above 4' at Luma: 529 m/s short.",
+    "The engines have no fuel for the last 429 m/s of the transfer home.",
+  ]
+}
+
+test "of two ways that get home, the best has more to spare" {
+  ship = "roc tower separator heron silo separator moth barrel separator wren drum pod"
+  expect plan_for(ship, "pip") == [
+    "Parking nothing: home with 6,209 m/s to spare.",
+    "With 'park below 4' at Pip: home with 6,749 m/s to spare.",
+  ]
 }
 
 test "a plan is refused whenever a mission would be" {

@@ -1,17 +1,67 @@
 // The ways to fly a design that a plan tries, and how each of them ends.
 import ./design { Design }
 import ./forecast { Shortfall }
-import ./mission { Mission }
+import ./mission { Mission, Side }
 import ./physics
 import ./route { Moon }
 
 // Both figures are in m/s. `missing` is what the rest of the trip takes.
 pub type Outcome = home(to_spare: Int) | short(missing: Int, shortfall: Shortfall)
 
-pub fn parking_nothing(design: Design, moon: Moon) -> Outcome {
+// How well a way ends. Every way that gets home scores more than any that doesn't.
+fn Outcome.score(self) -> Int {
+  match self {
+    :home(to_spare) => to_spare
+    :short(missing, _) => -missing
+  }
+}
+
+// What's left in the moon's orbit on arriving there. It's always rejoined on getting back.
+pub data Parking { side: Side, stage_number: Int }
+
+pub data Way { parking: Parking?, outcome: Outcome }
+
+pub data Choice { parking_nothing: Outcome, best: Way }
+
+pub fn choose(design: Design, moon: Moon) -> Choice {
+  arrival = fly_out(design, moon)
+  ways = parkings_to_try(arrival).filter_map(parking => try_way(arrival, parking))
+  best = ways.max_by(way => way.outcome.score()) else panic("a ship can always park nothing")
+  Choice { parking_nothing: ways[0].outcome, best }
+}
+
+// Every way is the same as far as the moon's orbit, so that part is only flown once.
+fn fly_out(design: Design, moon: Moon) -> Mission {
   var mission = Mission(design, moon)
-  shortfall = forecast.fly_home(edit mission) else return :home(speed_to_spare(mission))
-  :short(shortfall.to_get_home(moon), shortfall)
+  forecast.fly_to_moon_orbit(edit mission)
+  mission
+}
+
+// They're in the order that settles ties.
+fn parkings_to_try(arrival: Mission) -> List<Parking?> {
+  var parkings: List<Parking?> = [none]
+  if arrival.position is not :after(:outbound) { return parkings }
+  for stage_number in 1..=arrival.stages.size {
+    parkings.push(Parking { side: :above, stage_number })
+    parkings.push(Parking { side: :below, stage_number })
+  }
+
+  parkings
+}
+
+// Returns none if that parking would be refused.
+fn try_way(arrival: Mission, parking: Parking?) -> Way? {
+  var mission = copy arrival
+  if parking is some(parked) {
+    mission.park(parked.side, parked.stage_number) catch _ { return none }
+  }
+
+  outcome: Outcome = match forecast.fly_home(edit mission) {
+    none => :home(speed_to_spare(mission))
+    some(shortfall) => :short(shortfall.to_get_home(mission.moon), shortfall)
+  }
+
+  Way { parking, outcome }
 }
 
 // What the ship could still get by burning each stage dry and dropping it, whatever the thrust.
