@@ -1,6 +1,7 @@
 // The workshop's plan for a trip: the best way to fly the design, and how far that gets.
 import ./debrief
 import ./design { Design }
+import ./directions
 import ./route { Moon }
 import ./units { speed }
 import ./way { Choice, Outcome }
@@ -9,11 +10,12 @@ pub fn page(design: Design, moon: Moon) -> Text {
   Choice { parking_nothing, best } = way.choose(design, moon)
   var lines: List<Text> = ["Parking nothing: {phrase(parking_nothing)}"]
   if best.parking is some(parked) {
-    command = "park {parked.side.name} {parked.stage_number}"
-    lines.push("With '{command}' at {moon.title}: {phrase(best.outcome)}")
+    lines.push("With '{parked.action().line()}' at {moon.title}: {phrase(best.outcome)}")
   }
 
   if best.outcome is :short(_, shortfall) { lines.push(debrief.explanation(shortfall, moon)) }
+  actions = directions.to_fly(design, moon, best.parking).map(action => ", {action.line()}")
+  lines.push("To fly it: mission {moon.name}{actions.join("")}")
   lines.join("\n")
 }
 

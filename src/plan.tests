@@ -15,10 +15,12 @@ test "a plan says how short a ship falls, and why" {
   expect plan_for(pip_ship, "pip") == [
     "Parking nothing: 825 m/s short.",
     "The engines have no fuel for the last 325 m/s of the liftoff from Pip.",
+    "To fly it: mission pip, liftoff, drop, burn, transfer, drop, burn, land, liftoff",
   ]
   expect plan_for("heron silo pod", "pip") == [
     "Parking nothing: 14,200 m/s short.",
     "Stage 1 is too weak for the liftoff from home: 600,000 N against a weight of 615,087 N.",
+    "To fly it: mission pip",
   ]
 }
 
@@ -26,14 +28,28 @@ test "a ship that gets home is told what it has to spare" {
   expect plan_for(
     "heron condor silo silo silo separator heron barrel barrel separator wren drum pod",
     "pip",
-  ) == ["Parking nothing: home with 68 m/s to spare."]
+  )
+    == [
+      "Parking nothing: home with 68 m/s to spare.",
+      "To fly it: mission pip, liftoff, drop, burn, transfer, drop, burn, land, liftoff, transfer, land",
+    ]
 }
 
 test "a tug waits in orbit" {
+  commands = "mission luma, liftoff, drop, burn, drop, burn, transfer, park below 4, land, liftoff, dock, transfer, land"
   expect plan_for(tug_ship, "luma") == [
     "Parking nothing: 894 m/s short.",
     "With 'park below 4' at Luma: home with 845 m/s to spare.",
+    "To fly it: {commands}",
   ]
+
+  var notebook = notebook_after(["add {tug_ship}"])
+  for line in commands.split_text(", ") {
+    expect not say(edit notebook, line).starts_with("Refused")
+  }
+
+  expect say(edit notebook, "debrief")
+    .ends_with("It worked! The ship landed on Luma and came home.")
 }
 
 test "a mother ship on top waits in orbit, and the cause is that way's" {
@@ -41,6 +57,7 @@ test "a mother ship on top waits in orbit, and the cause is that way's" {
     "Parking nothing: 2,892 m/s short.",
     "With 'park above 4' at Luma: 529 m/s short.",
     "The engines have no fuel for the last 429 m/s of the transfer home.",
+    "To fly it: mission luma, liftoff, drop, burn, drop, burn, transfer, park above 4, land, drop, burn, liftoff, dock, transfer, drop, burn",
   ]
 }
 
@@ -49,6 +66,7 @@ test "of two ways that get home, the best has more to spare" {
   expect plan_for(ship, "pip") == [
     "Parking nothing: home with 6,209 m/s to spare.",
     "With 'park below 4' at Pip: home with 6,749 m/s to spare.",
+    "To fly it: mission pip, liftoff, drop, burn, drop, burn, transfer, park below 4, land, liftoff, dock, transfer, land",
   ]
 }
 

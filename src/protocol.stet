@@ -47,6 +47,17 @@ pub type Change = add(List<Part>) | insert(slot: Int, parts: List<Part>) | remov
 // Something that's done in a mission.
 pub type Action = fly(Maneuver) | fly_next | drop | park(side: Side, stage_number: Int) | dock
 
+// What's typed for it.
+pub fn Action.line(self) -> Text {
+  match self {
+    :fly(maneuver) => maneuver.name
+    :fly_next => "burn"
+    :drop => "drop"
+    :park(side, stage_number) => "park {side.name} {stage_number}"
+    :dock => "dock"
+  }
+}
+
 // Returns none for a blank line. Capitals and extra spaces don't matter.
 pub fn parse(line: [u8]) -> Command? {
   // A refusal may repeat a word, so nothing gets past here that a terminal would act on.

@@ -1,8 +1,9 @@
 // The ways to fly a design that a plan tries, and how each of them ends.
 import ./design { Design }
 import ./forecast { Shortfall }
-import ./mission { Mission, Side }
+import ./mission { Burn, Mission, Side }
 import ./physics
+import ./protocol { Action }
 import ./route { Moon }
 
 // Both figures are in m/s. `missing` is what the rest of the trip takes.
@@ -19,6 +20,8 @@ fn Outcome.score(self) -> Int {
 // What's left in the moon's orbit on arriving there. It's always rejoined on getting back.
 pub data Parking { side: Side, stage_number: Int }
 
+pub fn Parking.action(self) -> Action { :park(@side, @stage_number) }
+
 pub data Way { parking: Parking?, outcome: Outcome }
 
 pub data Choice { parking_nothing: Outcome, best: Way }
@@ -28,6 +31,13 @@ pub fn choose(design: Design, moon: Moon) -> Choice {
   ways = parkings_to_try(arrival).filter_map(parking => try_way(arrival, parking))
   best = ways.max_by(way => way.outcome.score()) else panic("a ship can always park nothing")
   Choice { parking_nothing: ways[0].outcome, best }
+}
+
+// A way doesn't keep its burns, since a ship may have hundreds of ways. This flies it again.
+pub fn burns(design: Design, moon: Moon, parking: Parking?) -> List<Burn> {
+  var mission = fly_out(design, moon)
+  _ = finish(edit mission, parking) else panic("it's one of the ship's ways")
+  mission.burns
 }
 
 // Every way is the same as far as the moon's orbit, so that part is only flown once.
@@ -49,19 +59,21 @@ fn parkings_to_try(arrival: Mission) -> List<Parking?> {
   parkings
 }
 
-// Returns none if that parking would be refused.
 fn try_way(arrival: Mission, parking: Parking?) -> Way? {
   var mission = copy arrival
+  Way { parking, outcome: try finish(edit mission, parking) }
+}
+
+// Flies on from the moon's orbit. Returns none if that parking is refused.
+fn finish(edit mission: Mission, parking: Parking?) -> Outcome? {
   if parking is some(parked) {
     mission.park(parked.side, parked.stage_number) catch _ { return none }
   }
 
-  outcome: Outcome = match forecast.fly_home(edit mission) {
+  match forecast.fly_home(edit mission) {
     none => :home(speed_to_spare(mission))
     some(shortfall) => :short(shortfall.to_get_home(mission.moon), shortfall)
   }
-
-  Way { parking, outcome }
 }
 
 // What the ship could still get by burning each stage dry and dropping it, whatever the thrust.
