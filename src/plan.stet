@@ -1,8 +1,11 @@
-// The workshop's plan for a trip: the best way to fly the design, and how far that gets.
+// The workshop's plan for a trip: the best way to fly the design, and what would help if that
+// falls short.
 import ./debrief
 import ./design { Design }
 import ./directions
+import ./remedy
 import ./route { Moon }
+import ./stage
 import ./units { speed }
 import ./way { Choice, Outcome }
 
@@ -16,7 +19,17 @@ pub fn page(design: Design, moon: Moon) -> Text {
   if best.outcome is :short(_, shortfall) { lines.push(debrief.explanation(shortfall, moon)) }
   actions = directions.to_fly(design, moon, best.parking).map(action => ", {action.line()}")
   lines.push("To fly it: mission {moon.name}{actions.join("")}")
+  if best.outcome is :short(missing, _) and stage.split(design.parts).size <= remedy.max_stages {
+    lines.push(advice(design, moon, missing))
+  }
+
   lines.join("\n")
+}
+
+fn advice(design: Design, moon: Moon, missing: Int) -> Text {
+  best = remedy.best(design, moon, missing)
+    else return "Adding or removing one tank or engine wouldn't help."
+  "After '{best.change.line()}': {phrase(best.outcome)}"
 }
 
 fn phrase(outcome: Outcome) -> Text {

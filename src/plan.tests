@@ -6,33 +6,72 @@ const tug_ship = "roc tower tower separator heron heron silo silo separator moth
 
 const mother_ship = "roc tower separator heron silo separator moth barrel separator wren drum pod separator wren flask capsule"
 
-fn plan_for(ship: Str, moon: Str) -> List<Text> {
-  var notebook = notebook_after(["add {ship}"])
+fn plan_after(lines: [Str], moon: Str) -> List<Text> {
+  var notebook = notebook_after(lines)
   say(edit notebook, "plan {moon}").lines().map(line => copy line)
 }
 
-test "a plan says how short a ship falls, and why" {
+fn plan_for(ship: Str, moon: Str) -> List<Text> { plan_after(["add {ship}"], moon) }
+
+test "a plan says how short a ship falls, why, and what helps most, until it gets home" {
   expect plan_for(pip_ship, "pip") == [
     "Parking nothing: 825 m/s short.",
     "The engines have no fuel for the last 325 m/s of the liftoff from Pip.",
     "To fly it: mission pip, liftoff, drop, burn, transfer, drop, burn, land, liftoff",
+    "After 'insert 2 silo': 113 m/s short.",
   ]
+  expect plan_after(["add {pip_ship}", "insert 2 silo"], "pip") == [
+    "Parking nothing: 113 m/s short.",
+    "The engines have no fuel for the last 13 m/s of the transfer home.",
+    "To fly it: mission pip, liftoff, drop, burn, transfer, drop, burn, land, liftoff, transfer",
+    "After 'insert 1 heron': home with 68 m/s to spare.",
+  ]
+  expect plan_after(["add {pip_ship}", "insert 2 silo", "insert 1 heron"], "pip") == [
+    "Parking nothing: home with 68 m/s to spare.",
+    "To fly it: mission pip, liftoff, drop, burn, transfer, drop, burn, land, liftoff, transfer, land",
+  ]
+
+  // This edit leaves more to spare, but wasn't named, since it makes a heavier ship.
+  expect plan_after(["add {pip_ship}", "insert 2 silo", "insert 7 barrel"], "pip")[0]
+    == "Parking nothing: home with 272 m/s to spare."
+}
+
+test "a ship that can't leave the pad is helped off it, and then no one edit helps" {
   expect plan_for("heron silo pod", "pip") == [
     "Parking nothing: 14,200 m/s short.",
     "Stage 1 is too weak for the liftoff from home: 600,000 N against a weight of 615,087 N.",
     "To fly it: mission pip",
+    "After 'insert 1 wren': 4,927 m/s short.",
+  ]
+  expect plan_after(["add heron silo pod", "insert 1 wren"], "pip") == [
+    "Parking nothing: 4,927 m/s short.",
+    "The engines have no fuel for the last 127 m/s of the liftoff from home.",
+    "To fly it: mission pip, liftoff",
+    "Adding or removing one tank or engine wouldn't help.",
   ]
 }
 
-test "a ship that gets home is told what it has to spare" {
-  expect plan_for(
-    "heron condor silo silo silo separator heron barrel barrel separator wren drum pod",
-    "pip",
-  )
-    == [
-      "Parking nothing: home with 68 m/s to spare.",
-      "To fly it: mission pip, liftoff, drop, burn, transfer, drop, burn, land, liftoff, transfer, land",
-    ]
+test "what helps most may be to take a part out" {
+  expect plan_for("heron wren barrel barrel barrel barrel pod", "pip") == [
+    "Parking nothing: 5,495 m/s short.",
+    "The engines have no fuel for the last 695 m/s of the liftoff from home.",
+    "To fly it: mission pip, liftoff",
+    "After 'remove 2': 5,382 m/s short.",
+  ]
+}
+
+test "edits are only tried on a ship of 12 stages or fewer" {
+  expect plan_for("heron barrel{" separator".repeat(11)} pod", "pip").last()
+    == "After 'insert 2 barrel': 7,327 m/s short."
+  expect plan_for("heron barrel{" separator".repeat(12)} pod", "pip").last()
+    == "To fly it: mission pip, liftoff"
+}
+
+test "no part is suggested for a ship that has no room for it" {
+  expect plan_for("heron barrel{" pod".repeat(197)}", "pip").last()
+    == "After 'insert 1 condor': 13,999 m/s short."
+  expect plan_for("heron barrel{" pod".repeat(198)}", "pip").last()
+    == "Adding or removing one tank or engine wouldn't help."
 }
 
 test "a tug waits in orbit" {
@@ -58,6 +97,7 @@ test "a mother ship on top waits in orbit, and the cause is that way's" {
     "With 'park above 4' at Luma: 529 m/s short.",
     "The engines have no fuel for the last 429 m/s of the transfer home.",
     "To fly it: mission luma, liftoff, drop, burn, drop, burn, transfer, park above 4, land, drop, burn, liftoff, dock, transfer, drop, burn",
+    "After 'insert 2 tower': home with 29 m/s to spare.",
   ]
 }
 

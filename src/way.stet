@@ -9,6 +9,10 @@ import ./route { Moon }
 // Both figures are in m/s. `missing` is what the rest of the trip takes.
 pub type Outcome = home(to_spare: Int) | short(missing: Int, shortfall: Shortfall)
 
+pub fn Outcome.missing(self) -> Int {
+  if self is :short(missing, _) { missing } else { 0 }
+}
+
 // How well a way ends. Every way that gets home scores more than any that doesn't.
 fn Outcome.score(self) -> Int {
   match self {

@@ -1,0 +1,71 @@
+// Finds the one tank or engine to add or remove that most helps a ship that falls short.
+import ./catalog { Part }
+import ./design { Design }
+import ./route { Moon }
+import ./stage
+import ./way { Outcome }
+
+pub const max_stages = 12  // A plan doesn't look for an edit to a ship that has more.
+
+pub type Edit = insert(slot: Int, part: Part) | remove(slot: Int)
+
+// What's typed for it.
+pub fn Edit.line(self) -> Text {
+  match self {
+    :insert(slot, part) => "insert {slot} {part.name}"
+    :remove(slot) => "remove {slot}"
+  }
+}
+
+fn Edit.slot(self) -> Int {
+  match self {
+    :insert(slot, _) | :remove(slot) => slot
+  }
+}
+
+// The mass at launch is the edited ship's, and the outcome is that of its best way.
+pub data Remedy { change: Edit, mass: Int, outcome: Outcome }
+
+// `missing` is how short the ship is now. Returns none if no edit leaves it less short.
+pub fn best(design: Design, moon: Moon, missing: Int) -> Remedy? {
+  remedies = edits_to_try(design).filter_map(change => try_edit(design, moon, change))
+  least =
+    try remedies.min_by(remedy => (remedy.outcome.missing(), remedy.mass, remedy.change.slot()))
+  if least.outcome.missing() < missing { least } else { none }
+}
+
+fn edits_to_try(design: Design) -> List<Edit> {
+  engines = Part.all.filter(part => part.kind is :engine)
+  tanks = Part.all.filter(part => part.kind is :tank)
+  var edits = List<Edit>(), bottom_slot = 1
+  for stage in stage.split(design.parts) {
+    for engine in engines { edits.push(:insert(bottom_slot, engine)) }
+    if stage.parts.find_last_where(part => part.kind is :engine) is some(highest_engine) {
+      for tank in tanks { edits.push(:insert(bottom_slot + highest_engine + 1, tank)) }
+    }
+
+    bottom_slot += stage.parts.size
+  }
+
+  for index, part in design.parts {
+    if part.kind is :tank | :engine { edits.push(:remove(index + 1)) }
+  }
+
+  edits
+}
+
+// Returns none if the workshop would refuse the edit.
+fn try_edit(design: Design, moon: Moon, change: Edit) -> Remedy? {
+  ship = try edited(design, change)
+  Remedy { change, mass: ship.mass(), outcome: way.choose(ship, moon).best.outcome }
+}
+
+fn edited(design: Design, change: Edit) -> Design? {
+  var ship = copy design
+  match change {
+    :insert(slot, part) => ship.insert(slot, [part]) catch _ { return none }
+    :remove(slot) => ship.remove(slot) catch _ { return none }
+  }
+
+  ship
+}
