@@ -305,17 +305,21 @@ fn Model.endings(take self) -> List<Stop?> {
     has_arrived = model.accepts("burn")
     if has_arrived { continue }
 
-    stop = model.stop()
-    is_landing = model.started(model.next_maneuver())?.place == "moon"
-    if is_landing and stop.is_too_weak { weak_landers.push(stop) }
-    if (is_landing or not stop.is_too_weak) and model.accepts("drop") { continue }
-
-    // A weak stage is only named if the ship got no farther after it.
-    blamed = weak_landers.first_where(weak => weak.missing == stop.missing) else stop
-    return [some(blamed)] + after_docking
+    if model.drop_or_stop(edit weak_landers) is some(stop) { return [some(stop)] + after_docking }
   }
 
   [none] + after_docking
+}
+
+// What's done once `burn` has been refused. Returns none if it drops a stage and goes on.
+fn Model.drop_or_stop(edit self, edit weak_landers: List<Stop>) -> Stop? {
+  stop = @stop()
+  is_landing = @started(@next_maneuver())?.place == "moon"
+  if is_landing and stop.is_too_weak { weak_landers.push(stop) }
+  if (is_landing or not stop.is_too_weak) and @accepts("drop") { return none }
+
+  // A weak stage is only named if the ship got no farther after it.
+  weak_landers.first_where(weak => weak.missing == stop.missing) else stop
 }
 
 // Tries every maneuver with each stage that's attached or parked here, as a ship by itself.
@@ -362,6 +366,129 @@ fn Model.verdict(self) -> Text {
   }
 
   "{heading}\n{best.reason}\nFrom there, the rest of the trip takes {best.missing.with_commas()} m/s."
+}
+
+// ## The plan, as NOTES.md describes it
+
+// `park` is the command, or is empty. `stop` is none if the ship gets home.
+data Flight { park: Text, commands: List<Text>, stop: Stop?, to_spare: Int = 0 }
+
+fn Flight.missing(self) -> Int { @stop?.missing else 0 }
+
+fn Flight.outcome(self) -> Text {
+  stop = @stop else return "home with {@to_spare.with_commas()} m/s to spare."
+  "{stop.missing.with_commas()} m/s short."
+}
+
+// Flies one way from the pad. Returns none if its `park` is refused.
+fn Model.flight(take self, park: Str) -> Flight? {
+  var model = self, weak_landers = List<Stop>()
+  var typed: List<Text> = ["mission {model.moon.name}"], up_to_last_burn = 1
+  while not model.is_home_again() {
+    line: Text = if model.to_go > 0 { "burn" } else { model.next_maneuver() }
+    if model.accepts(line) {
+      typed.push(line)
+      up_to_last_burn = typed.size
+      if park != "" and model.place == "moon orbit" and model.to_go == 0 {
+        in_orbit: Str = if model.maneuver == "transfer" { park } else { "dock" }
+        if not model.accepts(in_orbit) { return none }
+        typed.push(in_orbit)
+      }
+    } else if model.drop_or_stop(edit weak_landers) is some(stop) {
+      return Flight { park, commands: typed[..up_to_last_burn], stop }
+    } else {
+      typed.push("drop")
+    }
+  }
+
+  Flight { park, commands: typed, stop: none, to_spare: model.to_spare() }
+}
+
+fn Model.to_spare(take self) -> Int {
+  var model = self, total = 0
+  loop {
+    stage = model.lowest_stage()
+    if can_fire(stage) {
+      total += speed_when_dry(stage, model.mass_where(spot => spot == "ship"))
+    }
+
+    if not model.accepts("drop") { return total }
+  }
+}
+
+fn best_flight(parts: [Part], moon: Moon) -> Flight {
+  model = Model(parts, moon)
+  var best = model.flight("") else panic("nothing is parked")
+  if best.stop is some(stop) and stop.missing > moon.round_trip_cost() - 9_400 - moon.outbound {
+    return best  // It never arrives, so there's nowhere to park.
+  }
+
+  for stage in 1..=model.pieces[parts.size - 1].stage {
+    for side in ["above", "below"] {
+      other = model.flight("park {side} {stage}") else continue
+      if other.missing() < best.missing() or other.to_spare > best.to_spare { best = other }
+    }
+  }
+
+  best
+}
+
+// Asks of every part and every slot whether it's one of the edits, and gives each edited ship.
+fn Model.edits(self) -> List<(Text, List<Part>)> {
+  parts = @pieces.map(piece => piece.part)
+  var edits = List<(Text, List<Part>)>()
+  for index, piece in @pieces {
+    if piece.part.kind is :tank | :engine {
+      edits.push(("remove {index + 1}", parts[..index] + parts[index + 1..]))
+    }
+
+    is_bottom = index == 0 or parts[index - 1] is :separator
+    engines_from_here =
+      @pieces[index..].count(other => other.stage == piece.stage and other.part.kind is :engine)
+    is_highest_engine = piece.part.kind is :engine and engines_from_here == 1
+    for part in Part.all {
+      at = match part.kind {
+        :engine if is_bottom => index
+        :tank if is_highest_engine => index + 1
+        else => continue
+      }
+
+      edits.push(("insert {at + 1} {part.name}", parts[..at] + [part] + parts[at..]))
+    }
+  }
+
+  edits.filter(((_, ship)) => ship.size <= 200)
+}
+
+fn Model.best_edit(self, missing: Int) -> Text {
+  var helpful = List<((Int, Int, Int), Text)>()
+  for (line, ship) in @edits() {
+    flight = best_flight(ship, @moon)
+    if flight.missing() >= missing { continue }
+    slot = line.words().get(1)?.to_int() else panic("an edit names a slot")
+    mass = ship.sum(part => part.dry_mass + part.fuel)
+    helpful.push(((flight.missing(), mass, slot), "After '{line}': {flight.outcome()}"))
+  }
+
+  helpful.sorted().first()?.1 else "Adding or removing one tank or engine wouldn't help."
+}
+
+fn expected_plan(parts: [Part], moon: Moon) -> Text {
+  model = Model(parts, moon)
+  plain = model.flight("") else panic("nothing is parked")
+  best = best_flight(parts, moon)
+  var plan = "Parking nothing: {plain.outcome()}\n"
+  if best.park != "" {
+    plan.add("With '{best.park}' at {moon.title}: {best.outcome()}\n")
+  }
+
+  if best.stop is some(stop) { plan.add("{stop.reason}\n") }
+  plan.add("To fly it: {best.commands.join(", ")}")
+  if best.stop is some(stop) and model.pieces.all(piece => piece.stage <= 12) {
+    plan.add("\n{model.best_edit(stop.missing)}")
+  }
+
+  plan
 }
 
 // ## Missions
@@ -523,4 +650,63 @@ test "any ship can be shown, flown and debriefed, and agrees with the model" (
     expect say(edit notebook, "show").contains(" burned = ")
     expect say(edit notebook, "debrief").starts_with("Debriefing")
   }
+}
+
+// ## Plans
+
+// Returns the plan.
+fn expect_same_plan(parts: [Part], moon: Moon) -> Text {
+  var notebook = notebook_after(["add {parts.map(part => part.name).join(" ")}"])
+  plan = say(edit notebook, "plan {moon.name}")
+  expect plan == expected_plan(parts, moon)
+  promises.expect_plan_is_kept(notebook, moon)
+  plan
+}
+
+// Two stages that can get to a moon, under a few that may be tugs, landers, cabins or dead weight.
+fn random_expedition(edit rng: random.Rng) -> List<Part> {
+  engines: List<List<Part>> = [[], [:wren], [:wren], [:finch], [:moth], [:moth, :wren]]
+  tanks: List<List<Part>> = [[], [:flask], [:flask], [:drum], [:drum], [:barrel]]
+  cabins: List<List<Part>> = [[], [], [:pod], [:capsule]]
+  var parts: List<Part> = [:roc, :roc, :tower, :tower, :tower, :separator]
+  parts.extend([:heron, :heron, [Part.tower, :silo][rng.below(2)]])
+  for _ in 0..=rng.below(4) {
+    parts.push(:separator)
+    for choices in [engines, tanks, cabins] { parts.extend(choices[rng.below(choices.size)]) }
+  }
+
+  parts.insert(9 + rng.below(parts.size - 8), :pod)
+  parts
+}
+
+test "plans for random expeditions agree with the model, and come true" {
+  set_time_limit(120s)
+  var rng = random.new(1), plans = ""
+  for _ in 0..200 {
+    plans += expect_same_plan(random_expedition(edit rng), Moon.all[rng.below(Moon.all.size)])
+  }
+
+  // Every kind of line came up, or the test would say little.
+  for words in [
+    "Parking nothing: home",
+    "With 'park above",
+    "With 'park below",
+    "too weak for the landing",
+    "drop, drop",
+    "After 'insert",
+    "After 'remove",
+  ] {
+    expect plans.contains(words)
+  }
+}
+
+type FewParts = List<Part> where it.size <= 16
+
+test "any ship's plan agrees with the model, and comes true" (
+  below: FewParts,
+  above: FewParts,
+  moon: Moon,
+) {
+  set_time_limit(120s)
+  _ = expect_same_plan(below + [:pod] + above, moon)
 }

@@ -1,6 +1,7 @@
 // What the replies promise the designer, checked by typing on and seeing what happens. Nothing here
 // knows the rules, so it can't share their mistakes with the model.
 import ./notebook { Notebook }
+import ./route { Moon }
 import ./transcript { say }
 
 // Call this with each line of a mission, before it's typed.
@@ -54,6 +55,40 @@ pub fn expect_figure_is_what_is_left(notebook: Notebook, round_trip: Int) {
   }
 
   expect speed_missing(verdict) == left
+}
+
+// Asks for a plan in the workshop, and then types its commands, and in their place makes its edit.
+pub fn expect_plan_is_kept(notebook: Notebook, moon: Moon) {
+  var trial = copy notebook
+  plan = say(edit trial, "plan {moon.name}")
+  expect trial == notebook
+
+  commands = plan.lines().filter_map(line => line.strip_prefix("To fly it: "))[0]
+  var left = moon.round_trip_cost()
+  for line in commands.split_text(", ") {
+    reply = say(edit trial, line)
+    expect not reply.starts_with("Refused")
+    left -= speed_after(reply, " kg for ") else 0
+  }
+
+  verdict = verdict_of(edit trial)
+  if best_outcome(plan).starts_with("home") {
+    expect verdict.starts_with("It worked!")
+  } else {
+    expect best_outcome(plan) == "{left.with_commas()} m/s short."
+    expect speed_missing(verdict) == left
+  }
+
+  advice = plan.cut_text("After '").1 else return
+  (change, promised) = advice.cut_text("': ")
+  trial = notebook
+  expect not say(edit trial, change).starts_with("Refused")
+  expect best_outcome(say(edit trial, "plan {moon.name}")) == promised
+}
+
+fn best_outcome(plan: Str) -> Text {
+  line = plan.lines().first_where(line => line.starts_with("With ")) else plan.lines()[0]
+  line.cut_text(": ").1 else panic("the line ends with an outcome")
 }
 
 // Drops a stage whose burn was refused, unless it's too weak for a liftoff or is the crew's last.
