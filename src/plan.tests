@@ -134,3 +134,45 @@ test "help lists the command" {
   var notebook = notebook_after([])
   expect say(edit notebook, "help").contains("\nplan MOON ")
 }
+
+// ## What random ships seldom reach
+
+const boosters = "roc tower tower separator heron heron silo silo separator"
+
+test "ties go to parking nothing, then the lowest stage number, then above" {
+  // 'park below 3' has as much to spare.
+  plan = plan_for("{boosters} moth flask pod", "pip")
+  expect plan[0] == "Parking nothing: home with 325 m/s to spare."
+  expect plan[1].starts_with("To fly it: ")
+
+  // So has 'park above 4'.
+  ship = "roc roc tower tower tower separator heron heron tower separator wren flask capsule"
+    + " separator moth flask flask pod separator wren"
+  expect plan_for(ship, "pip")[1] == "With 'park below 3' at Pip: home with 1,574 m/s to spare."
+
+  // So has 'park below 3'.
+  expect plan_for("{boosters} finch flask pod separator wren", "pip")[1]
+    == "With 'park above 3' at Pip: home with 121 m/s to spare."
+}
+
+test "getting home with nothing to spare beats falling short by a hair" {
+  // 'park below 4' is 2 m/s short.
+  plan = plan_for("{boosters} separator flask pod separator wren flask pod", "pip")
+  expect plan[..2]
+    == ["Parking nothing: 11 m/s short.", "With 'park below 3' at Pip: home with 0 m/s to spare."]
+  expect plan.size == 3
+}
+
+test "a stage above the highest cabin has nothing to spare" {
+  // These weigh the same, but only the first could fire.
+  top = each("wren flask", "wren wren wren wren wren wren wren wren wren wren wren")
+  expect plan_for("{boosters} moth drum pod separator {top}", "pip")[0]
+    == "Parking nothing: home with 2,715 m/s to spare."
+}
+
+test "a lander that's dry just as it gets back docks before it's dropped" {
+  expect plan_for("{boosters} finch flask finch pod separator wren flask pod", "pip")[1..] == [
+    "With 'park above 3' at Pip: home with 815 m/s to spare.",
+    "To fly it: mission pip, liftoff, drop, burn, transfer, drop, burn, park above 3, land, liftoff, dock, drop, transfer, land",
+  ]
+}
