@@ -11,6 +11,7 @@ fn main() {
   server = start_server(program, port, [])
   fly_to_pip_and_back(port)
   check_reply(converse(port, "{"x".repeat(10_000_000)}\nadd pod"), "1 part in 1 stage")
+  plan_the_hardest_ships(port)
   _ = tasks.map_index(200, _ => fly_the_largest_ship(port))
 
   stop_in_the_middle_of_a_long_line(server, port)
@@ -71,14 +72,39 @@ fn fly_to_pip_and_back(port: net.Port) {
   check_reply(converse(port, "{ship}\nmission pip\n{flight}\ndebrief"), "It worked!")
 }
 
+// Both reach the moon's orbit with a cabin in each upper stage, so they can park in many ways.
+fn plan_the_hardest_ships(port: net.Port) {
+  // It has 12 stages and room for one more part, so every edit is tried too.
+  booster = "{"roc ".repeat(9)}{"tower ".repeat(20)}separator heron heron heron tower tower tower"
+  lander = " separator pod finch flask{" wren".repeat(12)}"
+  reply = timed_plan(port, "{booster}{lander.repeat(10)} wren wren wren", "luma")
+  check_reply(reply, "199 parts in 12 stages")
+  check_reply(reply, "With 'park above 11' at Luma: 1,576 m/s short.")
+  check_reply(reply, "After 'insert ")
+
+  giant = "{"roc ".repeat(13)}{"tower ".repeat(30)}separator heron heron heron{" tower".repeat(4)}"
+  giant_reply = timed_plan(port, "{giant}{" separator pod".repeat(74)} pod", "pip")
+  check_reply(giant_reply, "200 parts in 76 stages")
+  check_reply(giant_reply, "With 'park above 3' at Pip: 368 m/s short.")
+}
+
+fn timed_plan(port: net.Port, ship: Str, moon: Str) -> Text {
+  start = Clock.monotonic()
+  reply = converse(port, "add {ship}\nplan {moon}")
+  if Clock.monotonic() - start > 2s { panic("a plan took more than two seconds") }
+  reply
+}
+
 // It has all 200 parts, and burns each of the 61 stages that have fuel.
 fn fly_the_largest_ship(port: net.Port) {
   booster = "{"roc ".repeat(6)}{"tower ".repeat(11)}separator "
   ship = "add {booster}{"heron barrel separator ".repeat(60)}wren pod"
   flight = "burn\nburn\ndrop\n".repeat(61)
-  reply = converse(port, "{ship}\nadd pod\nshow\nmission gorm\ndebrief\n{flight}show\ndebrief")
+  reply =
+    converse(port, "{ship}\nadd pod\nshow\nplan gorm\nmission gorm\ndebrief\n{flight}show\ndebrief")
   check_reply(reply, "200 parts in 62 stages")
   check_reply(reply, "Refused: a ship can have 200 parts at most.")
+  check_reply(reply, "To fly it: mission gorm, liftoff")
   check_reply(reply, "Stage 61 burned")
   check_reply(reply, "The design fell short.")
 }
