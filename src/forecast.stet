@@ -73,7 +73,7 @@ pub fn Shortfall.to_get_home(self, moon: Moon) -> Int {
 }
 
 // Whether it's the leg that a ship at this position goes on with, and what's left of it.
-spec fn Shortfall.is_left_at(self, position: Position, moon: Moon) -> Bool {
+pub spec fn Shortfall.is_left_at(self, position: Position, moon: Moon) -> Bool {
   position.next_leg(moon) is some((leg, to_go)) and @leg == leg and @to_go == to_go
 }
 
@@ -87,7 +87,14 @@ pub fn drops_before_next_burn(mission: Mission) -> Size? {
 
 // Flies a mission from the pad until it arrives in the moon's orbit, or can go no farther.
 pub fn fly_to_moon_orbit(edit mission: Mission) {
+  claim terminates
+  claim succeeds
+  claim if mission.has_turned_back() { old mission.has_turned_back() }
+
   while mission.position is not :after(:outbound) {
+    invariant if mission.has_turned_back() { old mission.has_turned_back() }
+    decreases left_to_spend(mission.stages)
+
     if burn_or_drop(edit mission) is not none { return }
   }
 }

@@ -274,6 +274,8 @@ pub fn Mission.park(edit self, side: Side, stage_number: Int) {
   claim if fails { self == old self }
   claim @position == old @position
 
+  claim if succeeds { 1 <= stage_number <= @stages.size }
+
   // It parks just the attached stages on that side, where the ship is, with their fuel.
   claim if succeeds {
     every index, before in old @stages {

@@ -31,6 +31,9 @@ pub fn Notebook.run(edit self, command: Command) -> Text {
   // A command that's refused changes nothing.
   claim if fails { self == old self }
 
+  // Nor does asking for a plan.
+  claim if command is :plan(_) { self == old self }
+
   // Nothing that's typed during a mission changes the design.
   claim if old @mission is not none { @design == old @design }
 

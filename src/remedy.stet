@@ -26,12 +26,47 @@ fn Edit.slot(self) -> Int {
 // The mass at launch is the edited ship's, and the outcome is that of its best way.
 pub data Remedy { change: Edit, mass: Int, outcome: Outcome }
 
+// The lowest is best.
+fn Remedy.rank(self) -> (Int, Int, Int) { (@outcome.missing(), @mass, @change.slot()) }
+
 // `missing` is how short the ship is now. Returns none if no edit leaves it less short.
 pub fn best(design: Design, moon: Moon, missing: Int) -> Remedy? {
-  remedies = edits_to_try(design).filter_map(change => try_edit(design, moon, change))
-  least =
-    try remedies.min_by(remedy => (remedy.outcome.missing(), remedy.mass, remedy.change.slot()))
-  if least.outcome.missing() < missing { least } else { none }
+  // The edit is accepted, it helps, and the edited ship's best way has just that outcome.
+  claim if succeeds and result is some(named) {
+    named.outcome.missing() < missing and try_edit(design, moon, named.change) == named
+  }
+
+  // No edit that it tries helps more. If it names none, none helps.
+  claim if succeeds {
+    every change in edits_to_try(design) {
+      if try_edit(design, moon, change) returns some(other) {
+        other.outcome.missing() >= (result?.outcome.missing() else missing)
+      }
+    }
+  }
+
+  var best_so_far: Remedy? = none
+  edits = edits_to_try(design)
+  for index, change in edits {
+    invariant if best_so_far is some(named) {
+      named.outcome.missing() < missing
+        and try_edit(design, moon, named.change) returns some(same)
+        and same == named
+    }
+
+    invariant every earlier in edits[..index] {
+      if try_edit(design, moon, earlier) returns some(other) {
+        other.outcome.missing() >= (best_so_far?.outcome.missing() else missing)
+      }
+    }
+
+    remedy = try_edit(design, moon, change) else continue
+    if remedy.outcome.missing() >= missing { continue }
+    if best_so_far is some(leader) and leader.rank() <= remedy.rank() { continue }
+    best_so_far = remedy
+  }
+
+  best_so_far
 }
 
 fn edits_to_try(design: Design) -> List<Edit> {
@@ -56,6 +91,12 @@ fn edits_to_try(design: Design) -> List<Edit> {
 
 // Returns none if the workshop would refuse the edit.
 fn try_edit(design: Design, moon: Moon, change: Edit) -> Remedy? {
+  claim if succeeds and result is some(tried) {
+    tried.change == change
+      and edited(design, change) is some(ship)
+      and way.choose(ship, moon).best.outcome == tried.outcome
+  }
+
   ship = try edited(design, change)
   Remedy { change, mass: ship.mass(), outcome: way.choose(ship, moon).best.outcome }
 }

@@ -4,10 +4,10 @@ import ./forecast { Shortfall }
 import ./mission { Burn, Mission, Side }
 import ./physics
 import ./protocol { Action }
-import ./route { Moon }
+import ./route { Moon, ToGo }
 
 // Both figures are in m/s. `missing` is what the rest of the trip takes.
-pub type Outcome = home(to_spare: Int) | short(missing: Int, shortfall: Shortfall)
+pub type Outcome = home(to_spare: Size) | short(missing: ToGo, shortfall: Shortfall)
 
 pub fn Outcome.missing(self) -> Int {
   if self is :short(missing, _) { missing } else { 0 }
@@ -21,6 +21,15 @@ fn Outcome.score(self) -> Int {
   }
 }
 
+spec fn Outcome.is_as_good_as(self, other: Outcome) -> Bool {
+  match (self, other) {
+    (:home(to_spare), :home(other_to_spare)) => to_spare >= other_to_spare
+    (:home(_), :short(_, _)) => true
+    (:short(_, _), :home(_)) => false
+    (:short(missing, _), :short(other_missing, _)) => missing <= other_missing
+  }
+}
+
 // What's left in the moon's orbit on arriving there. It's always rejoined on getting back.
 pub data Parking { side: Side, stage_number: Int }
 
@@ -31,10 +40,43 @@ pub data Way { parking: Parking?, outcome: Outcome }
 pub data Choice { parking_nothing: Outcome, best: Way }
 
 pub fn choose(design: Design, moon: Moon) -> Choice {
-  arrival = fly_out(design, moon)
-  ways = parkings_to_try(arrival).filter_map(parking => try_way(arrival, parking))
-  best = ways.max_by(way => way.outcome.score()) else panic("a ship can always park nothing")
-  Choice { parking_nothing: ways[0].outcome, best }
+  claim succeeds == design.parts.any(part => part.kind is :cabin)
+
+  choose_on_arrival(fly_out(design, moon))
+}
+
+fn choose_on_arrival(arrival: Mission) -> Choice {
+  // Each outcome is that of the way that it's given for.
+  claim succeeds and try_way(arrival, none)?.outcome == result.parking_nothing
+  claim succeeds and try_way(arrival, result.best.parking) == result.best
+
+  // No way is better, whatever it parks. So the best never falls short if any gets home.
+  claim succeeds and result.best.outcome.is_as_good_as(result.parking_nothing)
+  claim if succeeds and arrival.position is :after(:outbound) {
+    every parked: Parking {
+      if try_way(arrival, parked) returns some(other) {
+        result.best.outcome.is_as_good_as(other.outcome)
+      }
+    }
+  }
+
+  parking_nothing = try_way(arrival, none) else panic("nothing is parked")
+  var best = parking_nothing
+  parkings = parkings_to_try(arrival)
+  for index, parked in parkings {
+    invariant try_way(arrival, best.parking) returns some(same) and same == best
+    invariant best.outcome.score() >= parking_nothing.outcome.score()
+    invariant every earlier in parkings[..index] {
+      if try_way(arrival, earlier) returns some(other) {
+        best.outcome.score() >= other.outcome.score()
+      }
+    }
+
+    way = try_way(arrival, parked) else continue
+    if way.outcome.score() > best.outcome.score() { best = way }
+  }
+
+  Choice { parking_nothing: parking_nothing.outcome, best }
 }
 
 // A way doesn't keep its burns, since a ship may have hundreds of ways. This flies it again.
@@ -46,16 +88,28 @@ pub fn burns(design: Design, moon: Moon, parking: Parking?) -> List<Burn> {
 
 // Every way is the same as far as the moon's orbit, so that part is only flown once.
 fn fly_out(design: Design, moon: Moon) -> Mission {
+  claim if succeeds { result.moon == moon and not result.has_turned_back() }
+
   var mission = Mission(design, moon)
   forecast.fly_to_moon_orbit(edit mission)
   mission
 }
 
 // They're in the order that settles ties.
-fn parkings_to_try(arrival: Mission) -> List<Parking?> {
-  var parkings: List<Parking?> = [none]
+fn parkings_to_try(arrival: Mission) -> List<Parking> {
+  claim if arrival.position is :after(:outbound) {
+    every parked: Parking {
+      if 1 <= parked.stage_number <= arrival.stages.size { result.has(parked) }
+    }
+  }
+
+  var parkings = List<Parking>()
   if arrival.position is not :after(:outbound) { return parkings }
-  for stage_number in 1..=arrival.stages.size {
+  for stage_number in 1..arrival.stages.size + 1 {
+    invariant every parked: Parking {
+      if 1 <= parked.stage_number < stage_number { parkings.has(parked) }
+    }
+
     parkings.push(Parking { side: :above, stage_number })
     parkings.push(Parking { side: :below, stage_number })
   }
@@ -64,12 +118,31 @@ fn parkings_to_try(arrival: Mission) -> List<Parking?> {
 }
 
 fn try_way(arrival: Mission, parking: Parking?) -> Way? {
+  claim succeeds and if result is some(way) { way.parking == parking }
+  claim if succeeds and result is not none and parking is some(parked) {
+    1 <= parked.stage_number <= arrival.stages.size
+  }
+
   var mission = copy arrival
   Way { parking, outcome: try finish(edit mission, parking) }
 }
 
 // Flies on from the moon's orbit. Returns none if that parking is refused.
 fn finish(edit mission: Mission, parking: Parking?) -> Outcome? {
+  claim succeeds
+
+  // It's only home if the ship has flown there, after landing on the moon.
+  claim if succeeds and result is some(:home(_)) {
+    mission.position is :after(:reentry)
+      and (mission.burns.any(burn => burn.leg is :descent) or old mission.has_turned_back())
+  }
+
+  // It's only short if the ship stopped before then, just where the shortfall says.
+  claim if succeeds and result is some(:short(missing, shortfall)) {
+    shortfall.is_left_at(mission.position, old mission.moon)
+      and missing == shortfall.to_get_home(old mission.moon)
+  }
+
   if parking is some(parked) {
     mission.park(parked.side, parked.stage_number) catch _ { return none }
   }
