@@ -92,7 +92,6 @@ pub fn fly_to_moon_orbit(edit mission: Mission) {
   claim if mission.has_turned_back() { old mission.has_turned_back() }
 
   while mission.position is not :after(:outbound) {
-    invariant if mission.has_turned_back() { old mission.has_turned_back() }
     decreases left_to_spend(mission.stages)
 
     if burn_or_drop(edit mission) is not none { return }

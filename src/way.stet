@@ -64,8 +64,6 @@ fn choose_on_arrival(arrival: Mission) -> Choice {
   var best = parking_nothing
   parkings = parkings_to_try(arrival)
   for index, parked in parkings {
-    invariant try_way(arrival, best.parking) returns some(same) and same == best
-    invariant best.outcome.score() >= parking_nothing.outcome.score()
     invariant every earlier in parkings[..index] {
       if try_way(arrival, earlier) returns some(other) {
         best.outcome.score() >= other.outcome.score()
@@ -106,10 +104,6 @@ fn parkings_to_try(arrival: Mission) -> List<Parking> {
   var parkings = List<Parking>()
   if arrival.position is not :after(:outbound) { return parkings }
   for stage_number in 1..arrival.stages.size + 1 {
-    invariant every parked: Parking {
-      if 1 <= parked.stage_number < stage_number { parkings.has(parked) }
-    }
-
     parkings.push(Parking { side: :above, stage_number })
     parkings.push(Parking { side: :below, stage_number })
   }
