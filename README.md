@@ -40,11 +40,28 @@ The debriefing lists each burn, and ends like this:
 
 Type `workshop`, `insert 7 barrel` and `insert 2 silo`, and that ship can make it. Luma is harder, and Gorm is harder still.
 
+## Planning a trip
+In the workshop, `plan MOON` says how to fly your ship there and back, and changes nothing. For the ship that you first typed, `plan pip` says:
+
+    Parking nothing: 825 m/s short.
+    The engines have no fuel for the last 325 m/s of the liftoff from Pip.
+    To fly it: mission pip, liftoff, drop, burn, transfer, drop, burn, land, liftoff
+    After 'insert 2 silo': 113 m/s short.
+
+A ship that gets home is told what it has to spare. One that falls short, and has 12 stages or fewer, is told which one tank or engine it would help most to add or remove.
+
+A plan flies these ways, stage by stage, and gives the commands for the best:
+- One way parks nothing.
+- Each other way parks once, on arriving in the moon's orbit, and always docks on getting back there. Every `park above` and `park below` that would be accepted on arrival is tried.
+
+No other ways are tried. So a ship that's told it falls short might still get home by parking somewhere else, dropping a stage early or leaving its parked half behind.
+
 ## Commands
 | Mode | Command | What it does |
 |-|-|-|
 | Workshop | `add PART...` | Stacks parts on top, lowest first |
 | | `insert SLOT PART...`, `remove SLOT`, `clear` | Edits the stack. `show` numbers the slots |
+| | `plan MOON` | Says how to fly there and back, what's to spare or missing, and what would help |
 | | `mission MOON` | Takes the ship to the launch pad |
 | Mission | `liftoff`, `transfer`, `land` | Fires the lowest stage until the maneuver is done or the stage is dry |
 | | `burn` | Carries on with a maneuver, or starts the round trip's next one |
@@ -71,6 +88,9 @@ The proofs are about the notebook's and the mission's state, for commands that r
 - A command that the notebook refuses changes nothing.
 - Once a ship counts as stranded, nothing moves it again. That "The design fell short" is kept for such a ship is only tested.
 - The forecast can't loop forever. It only finds that the ship can get home if a copy of the ship has flown there under all of these rules. Unless the ship has turned back, that copy has landed on the moon as well. If no try gets home, it reports whichever has the least left to go, with just the maneuver that the copy stopped at and what was left of it. How it docks and flies in each try, the cause that it gives, adding on the rest of the trip, and which words the verdict uses, are only tested.
+- Asking for a plan changes nothing.
+- A plan's best way is at least as good as parking nothing, and as any way that it flew with a parking in the moon's orbit, on either side of any stage. So it never falls short if one of those gets home. A way only counts as home if a copy of the ship has flown there, after landing on the moon. One that's short has just the maneuver that its copy stopped at, and what was left of it. Which parkings are accepted, how each way is flown, what's to spare, adding on the rest of the trip, and ties, are only tested.
+- The edit that a plan names leaves the ship less short, and its outcome is just that of the edited ship's best way. No edit that it tried leaves the ship less short than that one, and it only names none if none of them helps. Which edits it tries, and ties, are only tested.
 
 ## What's only tested
 Random missions, and generated ships, are typed into a notebook beside a plain model of the rules. That covers:
@@ -82,6 +102,8 @@ Random missions, and generated ships, are typed into a notebook beside a plain m
 
 The same missions hold the replies to their word, with no model: what they say to type is accepted, flying on or docking never gets a ship farther than the debriefing said, "Nothing has fallen short" can be flown on to "It worked!", and "The design fell short" is final. Generated landers on a tug are flown from the pad, and are left with just the figure that the debriefing gave.
 
-Example tests cover the rocket equation where it's within a hair of a whole m/s, the parsing, the rest of the wording, and connections, including that a line that isn't a command changes nothing, that the server gives a ship back before it hangs up in the middle of a line, and that a caller who finds it full is told so. A script flies the largest ship on the built server, for 200 callers at once. It also fills that server, and shuts it down in the middle of a long line.
+Plans for random and generated ships are compared, line for line, with the model's. With no model, each plan's commands are also typed, and its edit is made, to see that it comes true.
 
-The limits on a ship's parts and a line's length are checked at run time, and so are the rocket equation's inputs.
+Example tests cover a plan's ties, limits and refusals, the rocket equation where it's within a hair of a whole m/s, the parsing, the rest of the wording, and connections, including that a line that isn't a command changes nothing, that the server gives a ship back before it hangs up in the middle of a line, and that a caller who finds it full is told so. A script flies the largest ship on the built server, for 200 callers at once, and checks that two of the hardest ships each get their plan within two seconds. It also fills that server, and shuts it down in the middle of a long line.
+
+The limits on a ship's parts and a line's length are checked at run time, and so are the rocket equation's inputs. Every plan also flies its best way again as it lists the commands, and checks that no step is refused and that each burn is the same.
