@@ -10,12 +10,14 @@ None.
 4. No part is added to my ship during a mission, or taken out of its design.
 5. I never get more speed from my fuel than the rocket equation gives.
 6. I can only rejoin a lander at the place where I left it.
-7. A command that's refused changes nothing.
+7. A command that's refused changes nothing. A list of steps is one command, so if any step is refused, none is made.
 8. When the debriefing says that my ship will fall short, the figure is just what I'd be left with by flying as it supposes.
 9. I'm never told "Nothing has fallen short" unless my ship has landed on its moon, or will by flying on.
 10. If I type a plan's commands, none is refused, and I end just as it said: home from a landing on the moon, or short by just that figure. If I make its edit instead, my next plan's best way has just the outcome that it promised.
 11. A plan never says that my best way falls short if one of the ways that it tries gets home.
 12. Asking for a plan changes nothing.
+13. A list of steps that's accepted leaves my ship just as typing its steps one to a line would.
+14. I can paste whatever follows "To fly it: " in a plan as one line, and I end just as the plan said.
 
 ## Other rules
 - A notebook ends with its connection. To keep a ship, the designer copies the one line that builds it again.
@@ -43,6 +45,10 @@ None.
 - A plan's commands run from `mission` to the last burn. A maneuver is begun by its name and carried on by `burn`. A stage is only dropped when it can't make the next burn, and a `park` or `dock` comes before that drop.
 - A plan tries each of these edits that the workshop would accept, one at a time: any engine at the bottom of any stage, any tank just above a stage's highest engine, and removing any one tank or engine.
 - It names the edit whose best way is least short, where any that gets home counts as 0. Ties go to the lightest ship at launch, then the lowest slot. If none leaves the ship less short than it is, the line is "Adding or removing one tank or engine wouldn't help."
+- A line with a comma is a list of steps. A step is `liftoff`, `transfer`, `land`, `burn`, `drop`, `dock` or a `park`, written as it would be alone, and the first may also be `mission MOON`.
+- Each step of a list gets one line of the reply: the step as it was typed, in lower case with single spaces, then ": ", then the first line of the reply that it would get alone. The rest of the last step's reply follows.
+- A list is refused at the first step that can't be made. The whole reply is that step's usual refusal, and a line such as "That was step 2 of 3." The refusal speaks of the ship as the earlier steps would have left it, although they aren't made either.
+- If any piece of a list isn't a step, even an empty one, no step is tried. The refusal is "commas can only join a mission's steps, as in 'drop, burn'.", and its second line counts to the first such piece. A line that's too long, or isn't plain text, is refused for that instead, with no second line.
 - Capitals, extra spaces and blank lines don't matter. A line that isn't a command is refused, and the connection stays open. A last line with no newline is ignored.
 - A ship has 200 parts at most, and a line has 4,096 characters of plain ASCII at most.
 - A caller who finds the server full is told so, and is hung up on. The others keep their ships.
