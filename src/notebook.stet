@@ -4,7 +4,7 @@ import ./debrief
 import ./design { Design }
 import ./mission { Mission }
 import ./plan
-import ./protocol { Action, Change, Command }
+import ./protocol { Action, Change, Command, Step }
 import ./reference
 import ./refusal { Refusal }
 import ./route { Moon }
@@ -53,8 +53,7 @@ pub fn Notebook.run(edit self, command: Command) -> Text {
   match command {
     :change(change) => @change_design(change)
     :plan(moon) => @plan_trip(moon)
-    :start_mission(moon) => @start_mission(moon)
-    :act(action) => @act(action)
+    :step(step) => @make_step(step)
     :debrief => debrief.page(@mission else fail Refusal.in_workshop)
     :workshop => @end_mission()
     :show => if @mission is some(mission) { status.page(mission) } else { blueprint.page(@design) }
@@ -80,6 +79,13 @@ fn Notebook.change_design(edit self, change: Change) -> Text {
 fn Notebook.plan_trip(self, moon: Moon) -> Text {
   if @mission is not none { fail Refusal.in_mission }
   plan.page(@design, moon)
+}
+
+fn Notebook.make_step(edit self, step: Step) -> Text {
+  match step {
+    :start_mission(moon) => @start_mission(moon)
+    :act(action) => @act(action)
+  }
 }
 
 fn Notebook.start_mission(edit self, moon: Moon) -> Text {

@@ -31,8 +31,7 @@ pub table Verb | usage: Str               | summary: Str {
 pub type Command =
   | change(Change)
   | plan(Moon)
-  | start_mission(Moon)
-  | act(Action)
+  | step(Step)
   | debrief
   | workshop
   | show
@@ -43,6 +42,9 @@ pub type Command =
 
 // A change to the design.
 pub type Change = add(List<Part>) | insert(slot: Int, parts: List<Part>) | remove(slot: Int) | clear
+
+// One step of a mission, from going to the pad onward.
+pub type Step = start_mission(Moon) | act(Action)
 
 // Something that's done in a mission.
 pub type Action = fly(Maneuver) | fly_next | drop | park(side: Side, stage_number: Int) | dock
@@ -72,15 +74,15 @@ pub fn parse(line: [u8]) -> Command? {
     (:remove, [slot]) => :change(:remove(parse_number(slot, verb)))
     (:clear, []) => :change(:clear)
     (:plan, [name]) => :plan(parse_moon(name))
-    (:mission, [name]) => :start_mission(parse_moon(name))
-    (:liftoff, []) => :act(:fly(:liftoff))
-    (:transfer, []) => :act(:fly(:transfer))
-    (:land, []) => :act(:fly(:land))
-    (:burn, []) => :act(:fly_next)
-    (:drop, []) => :act(:drop)
-    (:park, ["above", stage]) => :act(:park(:above, parse_number(stage, verb)))
-    (:park, ["below", stage]) => :act(:park(:below, parse_number(stage, verb)))
-    (:dock, []) => :act(:dock)
+    (:mission, [name]) => :step(:start_mission(parse_moon(name)))
+    (:liftoff, []) => :step(:act(:fly(:liftoff)))
+    (:transfer, []) => :step(:act(:fly(:transfer)))
+    (:land, []) => :step(:act(:fly(:land)))
+    (:burn, []) => :step(:act(:fly_next))
+    (:drop, []) => :step(:act(:drop))
+    (:park, ["above", stage]) => :step(:act(:park(:above, parse_number(stage, verb))))
+    (:park, ["below", stage]) => :step(:act(:park(:below, parse_number(stage, verb))))
+    (:dock, []) => :step(:act(:dock))
     (:debrief, []) => :debrief
     (:workshop, []) => :workshop
     (:show, []) => :show
