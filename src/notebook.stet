@@ -4,7 +4,7 @@ import ./debrief
 import ./design { Design }
 import ./mission { Mission }
 import ./plan
-import ./protocol { Action, Change, Command, Step }
+import ./protocol { Action, Change, Command, ListedStep, Step }
 import ./reference
 import ./refusal { Refusal }
 import ./route { Moon }
@@ -54,6 +54,7 @@ pub fn Notebook.run(edit self, command: Command) -> Text {
     :change(change) => @change_design(change)
     :plan(moon) => @plan_trip(moon)
     :step(step) => @make_step(step)
+    :list(steps) => @make_steps(steps)
     :debrief => debrief.page(@mission else fail Refusal.in_workshop)
     :workshop => @end_mission()
     :show => if @mission is some(mission) { status.page(mission) } else { blueprint.page(@design) }
@@ -79,6 +80,22 @@ fn Notebook.change_design(edit self, change: Change) -> Text {
 fn Notebook.plan_trip(self, moon: Moon) -> Text {
   if @mission is not none { fail Refusal.in_mission }
   plan.page(@design, moon)
+}
+
+// The steps are made on a draft, so that a list that's refused partway changes nothing.
+fn Notebook.make_steps(edit self, steps: [ListedStep]) -> Text {
+  var draft = copy self, lines = List<Text>()
+  for index, listed in steps {
+    reply = draft.make_step(listed.step) catch refusal {
+      fail Refusal.in_list(refusal, index + 1, steps.size)
+    }
+
+    shown = if index + 1 == steps.size { reply[..] } else { reply.cut('\n').0 }
+    lines.push("{listed.wording}: {shown}")
+  }
+
+  self = draft
+  lines.join("\n")
 }
 
 fn Notebook.make_step(edit self, step: Step) -> Text {

@@ -32,6 +32,7 @@ pub type Command =
   | change(Change)
   | plan(Moon)
   | step(Step)
+  | list(List<ListedStep>)
   | debrief
   | workshop
   | show
@@ -45,6 +46,9 @@ pub type Change = add(List<Part>) | insert(slot: Int, parts: List<Part>) | remov
 
 // One step of a mission, from going to the pad onward.
 pub type Step = start_mission(Moon) | act(Action)
+
+// `wording` is what was typed for the step, in lower case with single spaces.
+pub data ListedStep { wording: Text, step: Step }
 
 // Something that's done in a mission.
 pub type Action = fly(Maneuver) | fly_next | drop | park(side: Side, stage_number: Int) | dock
@@ -65,6 +69,27 @@ pub fn parse(line: [u8]) -> Command? {
   // A refusal may repeat a word, so nothing gets past here that a terminal would act on.
   if not line.all(byte => byte is ' '..='~' | '\t') { fail Refusal.not_plain_text }
   text = line.utf8_lossy().lower_ascii()
+  if text.has(',') { :list(parse_list(text.split(',').list())) } else { parse_single(text) }
+}
+
+fn parse_list(pieces: [Str]) -> List<ListedStep> {
+  var steps = List<ListedStep>()
+  for index, piece in pieces {
+    step = parse_step(piece, is_first: index == 0)
+      else fail Refusal.in_list(:not_a_step, index + 1, pieces.size)
+    steps.push(ListedStep { wording: piece.words().list().join(" "), step })
+  }
+
+  steps
+}
+
+// Returns none if the piece isn't a step, whatever the reason. Only the first can start a mission.
+fn parse_step(piece: Str, is_first: Bool) -> Step? {
+  command = parse_single(piece) catch _ { return none }
+  if command is some(:step(step)) and (is_first or step is :act(_)) { step } else { none }
+}
+
+fn parse_single(text: Str) -> Command? {
   words = text.words().list()
   first = try words.first()
   verb = Verb.from_name(first) else fail Refusal.unknown_command(first)

@@ -22,6 +22,8 @@ pub type Refusal =
   | not_attached(stage_number: Int)
   | nothing_to_park(side: Text, stage_number: Int)
   | nothing_parked(place: Text)
+  | not_a_step
+  | in_list(cause: Refusal, step_number: Int, step_count: Int)
 
 pub fn Refusal.explanation(self) -> Text {
   match self {
@@ -45,5 +47,7 @@ pub fn Refusal.explanation(self) -> Text {
     :not_attached(number) => "the ship has no stage {number} attached. Try 'show'."
     :nothing_to_park(side, number) => "nothing is attached {side} stage {number}."
     :nothing_parked(place) => "nothing is parked {place}."
+    :not_a_step => "commas can only join a mission's steps, as in 'drop, burn'."
+    :in_list(cause, number, count) => "{cause.explanation()}\nThat was step {number} of {count}."
   }
 }
