@@ -120,3 +120,11 @@ test "a piece that isn't a step is refused before any step is tried" {
     expect_refused(notebook_after([add_pip_ship, "mission pip"]), line, not_a_step, position)
   }
 }
+
+test "help ends with a row for lists" {
+  var notebook = Notebook()
+  expect say(edit notebook, "help").lines().last_items(2) == [
+    "quit                    hang up",
+    "STEP, STEP...           make several of a mission's steps in order",
+  ]
+}

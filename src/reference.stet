@@ -14,6 +14,7 @@ pub const greeting = """
 pub fn help_page() -> Text {
   var rows = List<List<Text>>()
   for verb in Verb.all { rows.push([verb.usage, verb.summary]) }
+  rows.push(["STEP, STEP...", "make several of a mission's steps in order"])
   unicode.format_table(rows, []).trim_end()
 }
 
