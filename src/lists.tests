@@ -1,5 +1,7 @@
 // Lines that join several of a mission's steps with commas.
 import ./notebook { Notebook }
+import ./promises
+import ./route { Moon }
 import ./transcript { notebook_after, say }
 
 const add_pip_ship = "add condor silo silo separator heron barrel barrel separator wren drum pod"
@@ -119,6 +121,15 @@ test "a piece that isn't a step is refused before any step is tried" {
     expect_refused(Notebook(), line, not_a_step, position)
     expect_refused(notebook_after([add_pip_ship, "mission pip"]), line, not_a_step, position)
   }
+}
+
+test "any three steps do as a list what they do one to a line, from the workshop or the pad" {
+  steps: List<Text> = ["liftoff", "transfer", "burn", "drop", "park below 2", "dock"]
+  list = [steps[each(0..steps.size)], steps[each(0..steps.size)], steps[each(0..steps.size)]]
+  start: Text = "mission {each(Moon.all).name}"
+  var in_workshop = notebook_after([add_pip_ship]), on_pad = notebook_after([add_pip_ship, start])
+  expect promises.type_as_list(edit in_workshop, [start] + list)
+    == promises.type_as_list(edit on_pad, list)
 }
 
 test "help ends with a row for lists" {

@@ -652,6 +652,56 @@ test "any ship can be shown, flown and debriefed, and agrees with the model" (
   }
 }
 
+// ## Lists
+
+// Most steps that the rules refuse are left out, or few lists would be accepted. Returns the steps,
+// and where they lead if the rules refuse none.
+fn random_list(edit rng: random.Rng, model: Model) -> (List<Text>, Model?) {
+  size = 2 + rng.below(5)
+  var steps = List<Text>(), end = copy model, is_refused = false
+  while steps.size < size {
+    line = random_line(edit rng, end)
+    if line.starts_with("add") { continue }
+    if not end.accepts(line) {
+      if rng.below(20) > 0 { continue }
+      is_refused = true
+    }
+
+    steps.push(line)
+  }
+
+  (steps, if is_refused { none } else { end })
+}
+
+test "random lists agree with the model, and with their steps typed one to a line" {
+  set_time_limit(120s)
+  var rng = random.new(1), accepted = List<Text>(), refused_partway = 0
+  for _ in 0..100 {
+    (parts, moon) = (random_ship(edit rng), Moon.all[rng.below(Moon.all.size)])
+    var (notebook, model) = on_the_pad(parts, moon)
+    for _ in 0..8 {
+      (steps, end) = random_list(edit rng, model)
+      expect promises.type_as_list(edit notebook, steps) == (end is not none)
+      if end is some(next) {
+        model = next
+        accepted += steps
+      } else {
+        var trial = copy model
+        if trial.accepts(steps[0]) { refused_partway += 1 }
+      }
+
+      expect_same_state(edit notebook, model)
+    }
+  }
+
+  // Every kind of step came up, and many were taken back, or the test would say little.
+  for kind in ["liftoff", "transfer", "land", "burn", "drop", "dock", "park above", "park below"] {
+    expect accepted.any(step => step.starts_with(kind))
+  }
+
+  expect refused_partway > 100
+}
+
 // ## Plans
 
 // Returns the plan.

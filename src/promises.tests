@@ -57,7 +57,30 @@ pub fn expect_figure_is_what_is_left(notebook: Notebook, round_trip: Int) {
   expect speed_missing(verdict) == left
 }
 
-// Asks for a plan in the workshop, and then types its commands, and in their place makes its edit.
+// Types these steps as one list. That has to do what they'd do one to a line, or else nothing if
+// any of them would be refused. Returns whether it was accepted.
+pub fn type_as_list(edit notebook: Notebook, steps: [Text]) -> Bool {
+  before = copy notebook
+  var by_line = copy notebook, expected = List<Text>()
+  reply = say(edit notebook, steps.join(", "))
+  for index, step in steps {
+    alone = say(edit by_line, step)
+    if alone.starts_with("Refused") {
+      expect reply == "{alone}\nThat was step {index + 1} of {steps.size}."
+      expect notebook == before
+      return false
+    }
+
+    expected = expected.first_items(index) + "{step}: {alone}".lines().map(line => copy line)
+  }
+
+  expect reply == expected.join("\n")
+  expect notebook == by_line
+  true
+}
+
+// Asks for a plan in the workshop, and then types its commands, both one to a line and pasted as
+// one, and in their place makes its edit.
 pub fn expect_plan_is_kept(notebook: Notebook, moon: Moon) {
   var trial = copy notebook
   plan = say(edit trial, "plan {moon.name}")
@@ -70,6 +93,10 @@ pub fn expect_plan_is_kept(notebook: Notebook, moon: Moon) {
     expect not reply.starts_with("Refused")
     left -= speed_after(reply, " kg for ") else 0
   }
+
+  var pasted = copy notebook
+  expect not say(edit pasted, commands).starts_with("Refused")
+  expect pasted == trial
 
   verdict = verdict_of(edit trial)
   if best_outcome(plan).starts_with("home") {
