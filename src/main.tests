@@ -63,6 +63,40 @@ test "a line that's refused leaves a mission as it was" {
   })
 }
 
+test "a list gets one prompt, and one that's refused leaves the connection open" {
+  with_server(() => {
+    connect("ada")
+    expect send("ada", "quit, drop\n").lines() == [
+      "Refused: commas can only join a mission's steps, as in 'drop, burn'.",
+      "That was step 1 of 2.",
+      "workshop> ",
+    ]
+
+    _ = send("ada", "add wren separator pod\n")
+    expect send("ada", "mission pip, drop, drop\n").lines() == [
+      "Refused: the crew needs a cabin on the ship that you fly.",
+      "That was step 3 of 3.",
+      "workshop> ",
+    ]
+    expect send("ada", "mission pip, drop\r\n").lines() == [
+      "mission pip: Mission to Pip. The round trip takes 14,200 m/s.",
+      "drop: Dropped stage 1. The ship is now 900 kg, with stage 2 lowest.",
+      "mission> ",
+    ]
+  })
+}
+
+test "a list that's too long, or isn't plain text, is refused like any other line" {
+  with_server(() => {
+    connect("ada")
+    expect send("ada", "{"drop,".repeat(819)}xx\n")
+      == "Refused: a line can have 4,096 characters at most.\nworkshop> "
+    expect send("ada", "brun, fusée\n")
+      == "Refused: use only plain letters, digits and spaces.\nworkshop> "
+    expect send("ada", "{",".repeat(4_096)}\n").ends_with("\nThat was step 1 of 4097.\nworkshop> ")
+  })
+}
+
 test "a designer may think for up to an hour" {
   with_server(() => {
     connect("ada")

@@ -13,6 +13,8 @@ fn main() {
   check_reply(converse(port, "{"x".repeat(10_000_000)}\nadd pod"), "1 part in 1 stage")
   plan_the_hardest_ships(port)
   _ = tasks.map_index(200, _ => fly_the_largest_ship(port))
+  paste_a_plan_with_the_most_stages(port)
+  _ = tasks.map_index(200, _ => type_the_longest_lists(port))
 
   stop_in_the_middle_of_a_long_line(server, port)
 
@@ -95,10 +97,15 @@ fn timed_plan(port: net.Port, ship: Str, moon: Str) -> Text {
   reply
 }
 
-// It has all 200 parts, and burns each of the 61 stages that have fuel.
-fn fly_the_largest_ship(port: net.Port) {
+// It has all 200 parts, and 61 stages that have fuel.
+fn add_the_largest_ship() -> Text {
   booster = "{"roc ".repeat(6)}{"tower ".repeat(11)}separator "
-  ship = "add {booster}{"heron barrel separator ".repeat(60)}wren pod"
+  "add {booster}{"heron barrel separator ".repeat(60)}wren pod"
+}
+
+// It burns each stage that has fuel.
+fn fly_the_largest_ship(port: net.Port) {
+  ship = add_the_largest_ship()
   flight = "burn\nburn\ndrop\n".repeat(61)
   reply =
     converse(port, "{ship}\nadd pod\nshow\nplan gorm\nmission gorm\ndebrief\n{flight}show\ndebrief")
@@ -107,6 +114,26 @@ fn fly_the_largest_ship(port: net.Port) {
   check_reply(reply, "To fly it: mission gorm, liftoff")
   check_reply(reply, "Stage 61 burned")
   check_reply(reply, "The design fell short.")
+}
+
+// A plan has a `drop` for each of these stages, and still has to fit in a line.
+fn paste_a_plan_with_the_most_stages(port: net.Port) {
+  ship = "add condor silo silo{" separator".repeat(194)} heron barrel pod"
+  plan = converse(port, "{ship}\nplan pip")
+  commands = plan.lines().filter_map(line => line.strip_prefix("To fly it: "))[0]
+  reply = converse(port, "{ship}\n{commands}")
+  check_reply(reply, "200 parts in 195 stages")
+  check_reply(reply, "drop: Dropped stage 194.")
+  check_reply(reply, "burn: Stage 195 burned")
+}
+
+// Both lists have all 4,096 characters, and the first is refused at its last step.
+fn type_the_longest_lists(port: net.Port) {
+  steps = "mission pip{",park below 2,dock".repeat(226)}"
+  lists = ["{steps},land".pad_end(4_096), "{steps},liftoff".pad_end(4_096)]
+  reply = converse(port, "{add_the_largest_ship()}\n{lists.join("\n")}")
+  check_reply(reply, "That was step 454 of 454.\nworkshop> mission pip: Mission to Pip.")
+  check_reply(reply, "with stage 1 lowest.\nliftoff: Stage 1 burned")
 }
 
 // Sends the lines and hangs up, and returns all that the server said.
