@@ -34,6 +34,15 @@ pub fn Notebook.run(edit self, command: Command) -> Text {
   // Nor does asking for a plan.
   claim if command is :plan(_) { self == old self }
 
+  // A list is accepted just when each of its steps would be, one to a line, and ends as they would.
+  claim if command is :list(steps) {
+    if one_to_a_line(old self, steps) is some(typed) { succeeds and self == typed } else { fails }
+  }
+
+  claim if command is :step(step) {
+    if after_step(old self, step) is some(typed) { succeeds and self == typed } else { fails }
+  }
+
   // Nothing that's typed during a mission changes the design.
   claim if old @mission is not none { @design == old @design }
 
@@ -65,6 +74,19 @@ pub fn Notebook.run(edit self, command: Command) -> Text {
   }
 }
 
+// The notebook after each step is typed by itself. It's none if any is refused.
+spec fn one_to_a_line(notebook: Notebook, steps: [ListedStep]) -> Notebook? {
+  last = steps.last() else return notebook
+  after_step(try one_to_a_line(notebook, steps[..steps.size - 1]), last.step)
+}
+
+// Only claims use this. `run` claims that it's what a step does alone.
+fn after_step(notebook: Notebook, step: Step) -> Notebook? {
+  var after = copy notebook
+  _ = after.make_step(step) catch _ { return none }
+  after
+}
+
 fn Notebook.change_design(edit self, change: Change) -> Text {
   if @mission is not none { fail Refusal.in_mission }
   match change {
@@ -86,6 +108,8 @@ fn Notebook.plan_trip(self, moon: Moon) -> Text {
 fn Notebook.make_steps(edit self, steps: [ListedStep]) -> Text {
   var draft = copy self, lines = List<Text>()
   for index, listed in steps {
+    invariant one_to_a_line(self, steps[..index]) == draft
+
     reply = draft.make_step(listed.step) catch refusal {
       fail Refusal.in_list(refusal, index + 1, steps.size)
     }
