@@ -56,6 +56,15 @@ A plan flies these ways, stage by stage, and gives the commands for the best:
 
 No other ways are tried. So a ship that's told it falls short might still get home by parking somewhere else, dropping a stage early or leaving its parked half behind.
 
+## Several steps at once
+Join a mission's steps with commas, as in `drop, burn`. The first may be `mission MOON`, so you can paste whatever follows "To fly it: " in a plan. Each step gets one line of the reply. After `mission pip` and `liftoff` with the ship that you first typed, `drop, burn` says:
+
+    drop: Dropped stage 1. The ship is now 31,860 kg, with stage 2 lowest.
+    burn: Stage 2 burned 23,416 kg for 5,577 m/s, and has 584 kg left.
+    The ship is in home orbit. Next is 'transfer', which takes 3,400 m/s.
+
+If a step can't be made, you're told why and which one it was. The whole list is then refused, so none of its steps is made, not even the earlier ones.
+
 ## Commands
 | Mode | Command | What it does |
 |-|-|-|
@@ -70,7 +79,8 @@ No other ways are tried. So a ship that's told it falls short might still get ho
 | | `dock` | Rejoins the stages that are parked where the ship is |
 | | `debrief` | Shows what each stage supplied, and where the design fell short or will |
 | | `workshop` | Ends the mission, and gives the design back with full tanks |
-| Either | `show`, `catalog`, `moons`, `help`, `quit` | |
+| Either | `STEP, STEP...` | Makes several steps in order. A step is a maneuver, `burn`, `drop`, `park` or `dock`, and in the workshop the first is `mission MOON` |
+| | `show`, `catalog`, `moons`, `help`, `quit` | |
 
 A request is one line. The greeting and each reply end with the prompt `workshop> ` or `mission> `, with no newline, and a refusal begins with `Refused: `. NOTES.md has the finer rules.
 
@@ -85,7 +95,8 @@ The proofs are about the notebook's and the mission's state, for commands that r
 - The ship gets just as far as its burns take it. Each maneuver starts where the last one ended, and is finished when its burns add up to its cost, and not before. A burn only stops short if its stage is dry.
 - Parking leaves exactly the attached stages on that side, where the ship is. Docking brings back exactly the stages that were parked at that place, with the fuel that they had, and is never refused there until the crew is home. Nothing else brings a stage back, and a dropped one stays dropped.
 - The ship that you fly always has a cabin.
-- A command that the notebook refuses changes nothing.
+- A command that the notebook refuses changes nothing, even a list that's refused partway.
+- A list is accepted exactly when each of its steps would be, one to a line, and then leaves the notebook just as they would. Reading the steps from the line, the reply, and which step a refusal names, are only tested.
 - Once a ship counts as stranded, nothing moves it again. That "The design fell short" is kept for such a ship is only tested.
 - The forecast can't loop forever. It only finds that the ship can get home if a copy of the ship has flown there under all of these rules. Unless the ship has turned back, that copy has landed on the moon as well. If no try gets home, it reports whichever has the least left to go, with just the maneuver that the copy stopped at and what was left of it. How it docks and flies in each try, the cause that it gives, adding on the rest of the trip, and which words the verdict uses, are only tested.
 - Asking for a plan changes nothing.
@@ -102,8 +113,10 @@ Random missions, and generated ships, are typed into a notebook beside a plain m
 
 The same missions hold the replies to their word, with no model: what they say to type is accepted, flying on or docking never gets a ship farther than the debriefing said, "Nothing has fallen short" can be flown on to "It worked!", and "The design fell short" is final. Generated landers on a tug are flown from the pad, and are left with just the figure that the debriefing gave.
 
-Plans for random and generated ships are compared, line for line, with the model's. With no model, each plan's commands are also typed, and its edit is made, to see that it comes true.
+Plans for random and generated ships are compared, line for line, with the model's. With no model, each plan's commands are also typed, both one to a line and pasted as one, and its edit is made, to see that it comes true.
 
-Example tests cover a plan's ties, limits and refusals, the rocket equation where it's within a hair of a whole m/s, the parsing, the rest of the wording, and connections, including that a line that isn't a command changes nothing, that the server gives a ship back before it hangs up in the middle of a line, and that a caller who finds it full is told so. A script flies the largest ship on the built server, for 200 callers at once, and checks that two of the hardest ships each get their plan within two seconds. It also fills that server, and shuts it down in the middle of a long line.
+Random lists of steps are compared with the model, and their replies and refusals with those of the same steps typed one to a line.
+
+Example tests cover a plan's ties, limits and refusals, the pieces of a list that aren't steps, the rocket equation where it's within a hair of a whole m/s, the parsing, the rest of the wording, and connections, including that a line that isn't a command changes nothing, that the server gives a ship back before it hangs up in the middle of a line, and that a caller who finds it full is told so. A script flies the largest ship on the built server and sends it the longest lists, each for 200 callers at once. It pastes the plan of a ship with 195 stages, and checks that two of the hardest ships each get their plan within two seconds. It also fills that server, and shuts it down in the middle of a long line.
 
 The limits on a ship's parts and a line's length are checked at run time, and so are the rocket equation's inputs. Every plan also flies its best way again as it lists the commands, and checks that no step is refused and that each burn is the same.
