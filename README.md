@@ -85,23 +85,32 @@ If a step can't be made, you're told why and which one it was. The whole list is
 A request is one line. The greeting and each reply end with the prompt `workshop> ` or `mission> `, with no newline, and a refusal begins with `Refused: `. NOTES.md has the finer rules.
 
 ## What's proved
-The proofs are about the notebook's and the mission's state, for commands that run to their end. They don't rule out a panic, which would end that one connection. They stop short of the parser and of the replies' text, and take the catalog's and the moons' numbers as given.
+The proofs are about the state of the notebook and the mission, and take the catalog's and the moons' numbers as given. They don't rule out a panic, which would end that one connection and lose its ship. For every rule below, three jobs are only tested: reading the line that you type, choosing the action that it names, and writing the reply.
 
+In a mission:
 - Attached, parked, dropped and burned mass always add up to the launch mass, which is the mass of the design's parts.
 - An engine never draws fuel across a separator. A burn takes fuel only from the lowest attached stage, which has to have an engine of its own.
-- A ship whose lowest stage has fuel lifts off, from home or from a moon, exactly when that stage's thrust exceeds the ship's weight there. Nothing else gets it off the ground.
-- No command changes the design or a stage's parts during a mission, or undoes a burn.
-- A burn gives no more speed than the program's rocket equation says. The exhaust speed that goes into it is exactly the engines' thrust over their fuel flow, and is never more than the best engine's. The equation itself, a logarithm in floating point, is only tested.
+- A ship whose lowest stage has fuel lifts off, from the pad or from a moon, exactly when that stage's thrust exceeds the ship's weight there. Nothing else gets it off the ground. When any other burn is allowed is only tested.
+- No command changes the design or a stage's parts, or undoes a burn, until the mission ends.
+- A burn gives no more speed than the program's rocket equation says. Its exhaust speed is exactly the engines' thrust over their fuel flow, and is never more than the best engine's. The equation itself, a logarithm in floating point, is only tested.
 - The ship gets just as far as its burns take it. Each maneuver starts where the last one ended, and is finished when its burns add up to its cost, and not before. A burn only stops short if its stage is dry.
-- Parking leaves exactly the attached stages on that side, where the ship is. Docking brings back exactly the stages that were parked at that place, with the fuel that they had, and is never refused there until the crew is home. Nothing else brings a stage back, and a dropped one stays dropped.
+- Parking leaves exactly the attached stages on that side, where the ship is. When `park` and `drop` are allowed is only tested.
+- Docking brings back exactly the stages that were parked at that place, with the fuel that they had, and is never refused there until the crew is home. Nothing else brings a stage back, and a dropped one stays dropped.
 - The ship that you fly always has a cabin.
-- A command that the notebook refuses changes nothing, even a list that's refused partway.
-- A list is accepted exactly when each of its steps would be, one to a line, and then leaves the notebook just as they would. Reading the steps from the line, the reply, and which step a refusal names, are only tested.
-- Once a ship counts as stranded, nothing moves it again. That "The design fell short" is kept for such a ship is only tested.
-- The forecast can't loop forever. It only finds that the ship can get home if a copy of the ship has flown there under all of these rules. Unless the ship has turned back, that copy has landed on the moon as well. If no try gets home, it reports whichever has the least left to go, with just the maneuver that the copy stopped at and what was left of it. How it docks and flies in each try, the cause that it gives, adding on the rest of the trip, and which words the verdict uses, are only tested.
-- Asking for a plan changes nothing.
-- A plan's best way is at least as good as parking nothing, and as any way that it flew with a parking in the moon's orbit, on either side of any stage. So it never falls short if one of those gets home. A way only counts as home if a copy of the ship has flown there, after landing on the moon. One that's short has just the maneuver that its copy stopped at, and what was left of it. Which parkings are accepted, how each way is flown, what's to spare, adding on the rest of the trip, and ties, are only tested.
-- The edit that a plan names leaves the ship less short, and its outcome is just that of the edited ship's best way. No edit that it tried leaves the ship less short than that one, and it only names none if none of them helps. Which edits it tries, and ties, are only tested.
+- Once a ship counts as stranded, nothing moves it again. Which ships count, and that only they are told "The design fell short", are only tested.
+
+For commands:
+- A command that's refused changes nothing, even a list that's refused partway. Nor does asking for a plan.
+- A list is accepted exactly when each of its steps would be, one to a line, and then leaves the notebook just as they would. Which step a refusal names is only tested.
+
+To look ahead, a debriefing or a plan flies copies of your ship in several ways, under the rules above. These rules are about the ways that it tries, and a way that it doesn't try may do better:
+- A way only counts as getting home if its copy has flown there. That copy has landed on the moon too, unless your ship has already turned back.
+- A way that falls short reports just the maneuver where its copy stopped, and what was left of it.
+- The debriefing's look ahead can't loop forever. It only finds a shortfall if none of its ways gets home, and then reports the one with the least left to go.
+- A plan's best way is at least as good as parking nothing, and as each parking in the moon's orbit that it flew. So it never falls short if one of those gets home.
+- The edit that a plan names leaves the ship less short, with just the outcome of the edited ship's best way. No other edit that it tried leaves the ship less short. If it finds none, none of those that it tried helps.
+
+The rest of looking ahead is only tested: which parkings and edits are tried, how each copy is flown, the cause of a shortfall, adding on the rest of the trip, what's to spare, ties, and the commands after "To fly it: ".
 
 ## What's only tested
 Random missions, and generated ships, are typed into a notebook beside a plain model of the rules. That covers:
