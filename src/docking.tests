@@ -1,0 +1,59 @@
+// When the replies say to dock.
+import ./transcript { notebook_after, say }
+
+const add_tug_ship = "add roc tower tower separator heron heron silo silo separator moth barrel barrel separator finch barrel capsule"
+
+const to_orbit = "liftoff, drop, burn, drop, burn, transfer"
+
+const dock_first = "Type 'dock' first."
+
+test "a lander that needs its mother ship is told to dock, on getting back to it" {
+  var notebook = notebook_after([add_tug_ship, "mission luma, {to_orbit}, park below 4"])
+  for line in ["show", "debrief", "land"] {
+    expect not say(edit notebook, line).contains(dock_first)
+  }
+
+  situation =
+    "The ship is in orbit around Luma. Next is 'transfer', which takes 850 m/s. {dock_first}"
+  expect say(edit notebook, "liftoff")
+    == "Stage 4 burned 4,183 kg for 1,850 m/s, and has 93 kg left.\n{situation}"
+  expect say(edit notebook, "show").lines().last() == situation
+  expect say(edit notebook, "debrief").lines().last_items(2)
+    == ["Nothing has fallen short. The ship has what it takes to finish the trip.", dock_first]
+
+  for line in ["dock", "show", "debrief"] {
+    expect not say(edit notebook, line).contains(dock_first)
+  }
+
+  _ = say(edit notebook, "transfer, land")
+  expect say(edit notebook, "debrief")
+    .ends_with("It worked! The ship landed on Luma and came home.")
+}
+
+test "a lander that gets home either way isn't told to dock" {
+  var notebook = notebook_after([add_tug_ship])
+  expect say(edit notebook, "mission pip, {to_orbit}, park below 4, land, liftoff").lines().last()
+    == "The ship is in orbit around Pip. Next is 'transfer', which takes 400 m/s."
+}
+
+test "a ship is told to dock if that helps, even if it isn't enough" {
+  var notebook = notebook_after([
+    "add roc tower tower separator heron heron silo silo separator finch barrel flask separator drum flask wren separator pod",
+    "mission luma, liftoff, drop, burn, transfer, drop, burn, park below 4, land, liftoff",
+  ])
+  expect say(edit notebook, "debrief").lines().last_items(4) == [
+    "The design will fall short, if you fly on stage by stage and park nothing more.",
+    "The engines have no fuel for the last 28 m/s of the landing at home.",
+    "From there, the rest of the trip takes 28 m/s.",
+    dock_first,
+  ]
+}
+
+test "a ship that would do worse by docking isn't told to" {
+  var notebook = notebook_after([
+    "add condor silo silo silo separator barrel moth barrel barrel separator wren drum pod separator flask capsule",
+  ])
+  flight = "mission luma, liftoff, drop, burn, transfer, park above 3, land, drop, burn, liftoff"
+  expect say(edit notebook, flight).lines().last()
+    == "The ship is in orbit around Luma. Next is 'transfer', which takes 850 m/s."
+}
