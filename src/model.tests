@@ -285,13 +285,17 @@ fn Model.stop(self) -> Stop {
     "The engines have no fuel for the last {stuck.to_go.with_commas()} m/s of the {stuck.title()}."
   }
 
-  var missing = 0, ahead = copy self
+  Stop { reason, is_too_weak, missing: @rest_of_trip() }
+}
+
+fn Model.rest_of_trip(self) -> Int {
+  var total = 0, ahead = copy self
   while ahead.started(ahead.next_maneuver()) is some(next) {
-    missing += next.to_go
+    total += next.to_go
     ahead = Model { ..next, to_go: 0, burned: 1 }
   }
 
-  Stop { reason, is_too_weak, missing }
+  total
 }
 
 // Types `burn` until the crew is home, and `drop` when that's refused. Wherever it arrives and
@@ -542,6 +546,7 @@ fn expect_same_state(edit notebook: Notebook, model: Model) {
   debriefing = say(edit notebook, "debrief")
   expect in_one_line(debriefing).contains("where {model.stage_table()} {model.mass_budget()}")
   expect debriefing.split_text("\n\n").last() == model.verdict()
+  promises.expect_figure_is_what_is_left(notebook, model.rest_of_trip())
 }
 
 fn in_one_line(reply: Str) -> Text { reply.words().list().join(" ") }

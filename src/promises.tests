@@ -40,12 +40,17 @@ fn can_work(notebook: Notebook) -> Bool {
   verdict_of(edit trial).starts_with("It worked!")
 }
 
-// Flies a ship from the pad, with nothing parked. What the debriefing said would be missing has to
-// be the whole trip, less what the burns gave.
-pub fn expect_figure_is_what_is_left(notebook: Notebook, round_trip: Int) {
-  var trial = copy notebook, left = round_trip
+// Flies on stage by stage, and docks just when a reply says to. What the debriefing said would be
+// missing has to be the rest of the trip, less what the burns gave.
+pub fn expect_figure_is_what_is_left(notebook: Notebook, rest_of_trip: Int) {
+  var trial = copy notebook, left = rest_of_trip
   verdict = verdict_of(edit trial)
+  var reply = copy verdict
   loop {
+    if reply.ends_with("Type 'dock' first.") {
+      expect say(edit trial, "dock").starts_with("Docked")
+    }
+
     reply = say(edit trial, "burn")
     if reply.starts_with("Stage") {
       left -= speed_after(reply, " kg for ") else panic("a burn says what it gave")
