@@ -18,6 +18,7 @@ None.
 12. Asking for a plan changes nothing.
 13. A list of steps that's accepted leaves my ship just as typing its steps one to a line would.
 14. I can paste whatever follows "To fly it: " in a plan as one line, and I end just as the plan said.
+15. If I fly on stage by stage, and dock just when a reply tells me to, I get at least as far as the debriefing said.
 
 ## Other rules
 - A notebook ends with its connection. To keep a ship, the designer copies the one line that builds it again.
@@ -34,7 +35,8 @@ None.
 - Before a mission is over, the debriefing flies a copy of it to the end. That burns each stage dry and drops it, and drops a stage that's too weak to land on the moon. It docks with what's parked where the ship is, or anywhere along the way, if that helps.
 - That forecast parks nothing, and says so. So a ship that only gets home by leaving half of itself in orbit is told that it "will fall short" until she has parked that half.
 - The verdict gives the place where that copy really stops, and the cause there. A stage that's too weak to land is only named when no stage above it gets the ship any farther, by 1 m/s or more. If that's true of several, it's the lowest.
-- A ship has turned back if it has never landed on its moon in this mission, and the last maneuver that it began is the transfer home or the landing at home. If it isn't home yet and can get there, the whole verdict is "The ship can get home, but it turned back without landing on Luma.", with its moon's name.
+- A ship has turned back if it has never landed on its moon in this mission, and the last maneuver that it began is the transfer home or the landing at home. If it isn't home yet and can get there, the verdict is "The ship can get home, but it turned back without landing on Luma.", with its moon's name.
+- "Type 'dock' first." is said whenever docking here and now gets that copy farther than going on without. All ways that get home are equally far, and in a tie it isn't said. It follows "Next is ..." on the same line, wherever that appears, and is the debriefing's last line.
 - In the middle of a maneuver, the advice is what that copy does next: the drops and the burn, or `debrief` if it can go no farther.
 - The debriefing only says outright that the design fell short once no stage that's attached, or parked where the ship is, could fire even by itself. Until then it says what will happen if she flies on.
 - `plan MOON` is refused whenever `mission MOON` would be. Any ship gets its plan within two seconds.

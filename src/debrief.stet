@@ -14,7 +14,8 @@ pub fn page(mission: Mission) -> Text {
     "{status.mass_budget(mission)}\n",
     verdict(mission),
   ]
-  sections.join("\n")
+  advice: Text = if forecast.should_dock(mission) { "\n{status.dock_first}" } else { "" }
+  "{sections.join("\n")}{advice}"
 }
 
 fn burn_table(mission: Mission) -> Text {

@@ -186,8 +186,10 @@ test "a tug that's too weak to land is only blamed if nothing above it gets fart
 }
 
 test "the forecast counts on stages that are parked on the way out" {
-  expect verdict_after([luma_ship, "mission luma", "park below 4"]) == can_finish
-  expect verdict_from_luma_orbit(["park above 3"]) == can_finish
+  by_docking = can_finish + ["Type 'dock' first."]
+  expect verdict_after([luma_ship, "mission luma", "park below 4"]) == by_docking
+  expect verdict_from_luma_orbit(["park above 3"]) == by_docking
+  expect verdict_from_luma_orbit(["park above 3", "land"])[0] == "The design fell short."
 }
 
 test "a design isn't said to have fallen short while its lander can still make the trip" {

@@ -57,3 +57,36 @@ test "a ship that would do worse by docking isn't told to" {
   expect say(edit notebook, flight).lines().last()
     == "The ship is in orbit around Luma. Next is 'transfer', which takes 850 m/s."
 }
+
+// ## What random missions seldom reach
+
+const add_engineless_crew =
+  "add roc tower tower separator heron heron silo silo separator heron barrel separator pod"
+
+test "a crew that has parked all of its engines is told to dock, before each leg of the trip" {
+  var notebook = notebook_after([add_engineless_crew, "mission pip"])
+  for leg in [
+    "liftoff, drop, burn",
+    "transfer, drop, burn",
+    "land",
+    "liftoff",
+    "transfer",
+    "land",
+  ] {
+    _ = say(edit notebook, "park below 4")
+    expect say(edit notebook, "show").ends_with(" m/s. {dock_first}")
+    expect say(edit notebook, "debrief").lines().last() == dock_first
+    expect not say(edit notebook, "dock, {leg}").starts_with("Refused")
+  }
+
+  expect say(edit notebook, "debrief").ends_with("It worked! The ship landed on Pip and came home.")
+}
+
+test "a ship that has turned back is told to dock too" {
+  var notebook = notebook_after([
+    add_engineless_crew,
+    "mission pip, liftoff, drop, burn, transfer, drop, burn, transfer, park below 4",
+  ])
+  expect say(edit notebook, "debrief").lines().last_items(2)
+    == ["The ship can get home, but it turned back without landing on Pip.", dock_first]
+}

@@ -67,6 +67,20 @@ pub fn shortfall(mission: Mission) -> Shortfall? {
   shortfalls.min_by(shortfall => shortfall.to_get_home(mission.moon))
 }
 
+// Whether docking here and now gets the ship farther than any way of going on without. All ways
+// that get home are equally far.
+pub fn should_dock(mission: Mission) -> Bool {
+  (leg, _) = mission.position.next_leg(mission.moon) else return false
+  place = mission.position.place() else return false
+  if not mission.has_parked_at(place) { return false }
+
+  least_missing = shortfall(mission)?.to_get_home(mission.moon) else 0
+  docking_plans(mission).filter(plan => not plan.has(leg)).all(plan => {
+    rehearse(mission, plan).shortfall is some(other)
+      and other.to_get_home(mission.moon) > least_missing
+  })
+}
+
 // The speed change that's missing from the whole trip.
 pub fn Shortfall.to_get_home(self, moon: Moon) -> Int {
   @to_go + Leg.all[Int(@leg) + 1..].sum(leg => leg.cost(moon))

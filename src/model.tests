@@ -104,12 +104,13 @@ fn Model.phrase(self, spot: Str) -> Text {
 
 // How far the ship has got.
 fn Model.situation(self) -> Text {
-  next = @started(@next_maneuver()) else return "The crew is home."
+  next = @started(@next_maneuver()) else return "The crew is home. Type 'debrief'."
   if @to_go > 0 {
     return "The {@title()} has {@to_go.with_commas()} m/s to go. {@advice()}"
   }
 
   "The ship is {@phrase(@place)}. Next is '{next.maneuver}', which takes {next.cost.with_commas()} m/s."
+    + if @is_docking_better() { " Type 'dock' first." } else { "" }
 }
 
 fn Model.advice(self) -> Text {
@@ -301,8 +302,9 @@ fn Model.rest_of_trip(self) -> Int {
 // Types `burn` until the crew is home, and `drop` when that's refused. Wherever it arrives and
 // could dock, it tries both ways, first without. Returns how each try ends, which is none if it
 // gets home.
-fn Model.endings(take self) -> List<Stop?> {
-  var model = self, weak_landers = List<Stop>(), after_docking = List<Stop?>(), has_arrived = true
+fn Model.endings(take self, may_dock_here: Bool = true) -> List<Stop?> {
+  var model = self, weak_landers = List<Stop>(), after_docking = List<Stop?>()
+  var has_arrived = may_dock_here
   while not model.is_home_again() {
     var docked = copy model
     if has_arrived and docked.accepts("dock") { after_docking = docked.endings() + after_docking }
@@ -313,6 +315,16 @@ fn Model.endings(take self) -> List<Stop?> {
   }
 
   [none] + after_docking
+}
+
+fn Model.is_docking_better(self) -> Bool {
+  var docked = copy self
+  docked.accepts("dock")
+    and least_missing(docked.endings()) < least_missing(@endings(may_dock_here: false))
+}
+
+fn least_missing(endings: [Stop?]) -> Int {
+  endings.map(ending => ending?.missing else 0).sorted()[0]
 }
 
 // What's done once `burn` has been refused. Returns none if it drops a stage and goes on.
@@ -339,7 +351,7 @@ fn Model.is_stranded(self) -> Bool {
   true
 }
 
-// The debriefing's last paragraph.
+// The debriefing's last paragraph, but for any advice to dock.
 fn Model.verdict(self) -> Text {
   moon = @moon.title
   if @is_home_again() {
@@ -537,15 +549,17 @@ fn type_into_both(edit notebook: Notebook, edit model: Model, line: Str) -> Bool
 
   expect reply.contains(expected)
   model = next
+  if reply.starts_with("Stage") { expect reply.lines().last() == model.situation() }
   expect_same_state(edit notebook, model)
   true
 }
 
 fn expect_same_state(edit notebook: Notebook, model: Model) {
-  expect say(edit notebook, "show").contains("{model.mass_budget()}\n{model.situation()}")
+  expect say(edit notebook, "show").ends_with("{model.mass_budget()}\n{model.situation()}")
   debriefing = say(edit notebook, "debrief")
   expect in_one_line(debriefing).contains("where {model.stage_table()} {model.mass_budget()}")
-  expect debriefing.split_text("\n\n").last() == model.verdict()
+  advice = if model.is_docking_better() { "\nType 'dock' first." } else { "" }
+  expect debriefing.split_text("\n\n").last() == "{model.verdict()}{advice}"
   promises.expect_figure_is_what_is_left(notebook, model.rest_of_trip())
 }
 

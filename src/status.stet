@@ -6,6 +6,8 @@ import ./route { Moon }
 import ./stage { Stage }
 import ./units { kg, speed }
 
+pub const dock_first = "Type 'dock' first."
+
 pub fn briefing(mission: Mission) -> Text {
   trip = speed(mission.moon.round_trip_cost())
   "Mission to {mission.moon.title}. The round trip takes {trip}.\n{situation(mission)}"
@@ -63,7 +65,9 @@ fn situation(mission: Mission) -> Text {
   (leg, to_go) = mission.position.next_leg(moon) else return "The crew is home. Type 'debrief'."
   place = mission.position.place()
     else return "The {leg.title(moon)} has {speed(to_go)} to go. {advice_when_underway(mission)}"
-  "The ship is {place.phrase(moon)}. Next is '{leg.maneuver.name}', which takes {speed(to_go)}."
+  next = "Next is '{leg.maneuver.name}', which takes {speed(to_go)}."
+  advice: Text = if forecast.should_dock(mission) { " {dock_first}" } else { "" }
+  "The ship is {place.phrase(moon)}. {next}{advice}"
 }
 
 fn advice_when_underway(mission: Mission) -> Text {
