@@ -102,6 +102,19 @@ test "a list that's refused partway makes none of its steps" {
   expect_refused(notebook, "park below 2, park above 0, land", no_stage, "2 of 3")
 }
 
+test "a refused list says that none of its steps was made" {
+  var notebook =
+    notebook_after([add_tug_ship, "mission pip, liftoff, drop, burn, drop, burn, transfer"])
+  expect say(edit notebook, "park below 4, liftoff").lines() == [
+    "Refused: 'liftoff' makes no sense while the ship is in orbit around Pip.",
+    "That was step 2 of 2, so none of the steps was made.",
+  ]
+  expect say(edit notebook, "drop, brun, land").lines() == [
+    "Refused: commas can only join a mission's steps, as in 'drop, burn'.",
+    "That was step 2 of 3, so none of the steps was made.",
+  ]
+}
+
 test "a piece that isn't a step is refused before any step is tried" {
   for (line, position) in [
     ("add heron, barrel, pod", "1 of 3"),
