@@ -13,7 +13,8 @@ const not_a_step = "commas can only join a mission's steps, as in 'drop, burn'."
 // `position` is like "1 of 3".
 fn expect_refused(notebook: Notebook, line: Str, explanation: Str, position: Str) {
   var trial = copy notebook
-  expect say(edit trial, line) == "Refused: {explanation}\nThat was step {position}."
+  expect say(edit trial, line)
+    == "Refused: {explanation}\nThat was step {position}, so none of the steps was made."
   expect trial == notebook
 }
 

@@ -68,14 +68,14 @@ test "a list gets one prompt, and one that's refused leaves the connection open"
     connect("ada")
     expect send("ada", "quit, drop\n").lines() == [
       "Refused: commas can only join a mission's steps, as in 'drop, burn'.",
-      "That was step 1 of 2.",
+      "That was step 1 of 2, so none of the steps was made.",
       "workshop> ",
     ]
 
     _ = send("ada", "add wren separator pod\n")
     expect send("ada", "mission pip, drop, drop\n").lines() == [
       "Refused: the crew needs a cabin on the ship that you fly.",
-      "That was step 3 of 3.",
+      "That was step 3 of 3, so none of the steps was made.",
       "workshop> ",
     ]
     expect send("ada", "mission pip, drop\r\n").lines() == [
@@ -93,7 +93,8 @@ test "a list that's too long, or isn't plain text, is refused like any other lin
       == "Refused: a line can have 4,096 characters at most.\nworkshop> "
     expect send("ada", "brun, fusée\n")
       == "Refused: use only plain letters, digits and spaces.\nworkshop> "
-    expect send("ada", "{",".repeat(4_096)}\n").ends_with("\nThat was step 1 of 4097.\nworkshop> ")
+    expect send("ada", "{",".repeat(4_096)}\n")
+      .ends_with("\nThat was step 1 of 4097, so none of the steps was made.\nworkshop> ")
   })
 }
 

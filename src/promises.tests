@@ -71,7 +71,8 @@ pub fn type_as_list(edit notebook: Notebook, steps: [Text]) -> Bool {
   for index, step in steps {
     alone = say(edit by_line, step)
     if alone.starts_with("Refused") {
-      expect reply == "{alone}\nThat was step {index + 1} of {steps.size}."
+      expect reply
+        == "{alone}\nThat was step {index + 1} of {steps.size}, so none of the steps was made."
       expect notebook == before
       return false
     }

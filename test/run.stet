@@ -132,7 +132,10 @@ fn type_the_longest_lists(port: net.Port) {
   steps = "mission pip{",park below 2,dock".repeat(226)}"
   lists = ["{steps},land".pad_end(4_096), "{steps},liftoff".pad_end(4_096)]
   reply = converse(port, "{add_the_largest_ship()}\n{lists.join("\n")}")
-  check_reply(reply, "That was step 454 of 454.\nworkshop> mission pip: Mission to Pip.")
+  check_reply(
+    reply,
+    "That was step 454 of 454, so none of the steps was made.\nworkshop> mission pip: Mission to Pip.",
+  )
   check_reply(reply, "with stage 1 lowest.\nliftoff: Stage 1 burned")
 }
 
