@@ -49,7 +49,7 @@ None.
 - It names the edit whose best way is least short, where any that gets home counts as 0. Ties go to the lightest ship at launch, then the lowest slot. If none leaves the ship less short than it is, the line is "Adding or removing one tank or engine wouldn't help."
 - A line with a comma is a list of steps. A step is `liftoff`, `transfer`, `land`, `burn`, `drop`, `dock` or a `park`, written as it would be alone, and the first may also be `mission MOON`.
 - Each step of a list gets one line of the reply: the step as it was typed, in lower case with single spaces, then ": ", then the first line of the reply that it would get alone. The rest of the last step's reply follows.
-- A list is refused at the first step that can't be made. The whole reply is that step's usual refusal, and a line such as "That was step 2 of 3." The refusal speaks of the ship as the earlier steps would have left it, although they aren't made either.
+- A list is refused at the first step that can't be made. The whole reply is that step's usual refusal, and a line such as "That was step 2 of 3, so none of the steps was made." The refusal speaks of the ship as the earlier steps would have left it, although they aren't made either.
 - If any piece of a list isn't a step, even an empty one, no step is tried. The refusal is "commas can only join a mission's steps, as in 'drop, burn'.", and its second line counts to the first such piece. A line that's too long, or isn't plain text, is refused for that instead, with no second line.
 - Capitals, extra spaces and blank lines don't matter. A line that isn't a command is refused, and the connection stays open. A last line with no newline is ignored.
 - A ship has 200 parts at most, and a line has 4,096 characters of plain ASCII at most.

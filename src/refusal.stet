@@ -48,6 +48,7 @@ pub fn Refusal.explanation(self) -> Text {
     :nothing_to_park(side, number) => "nothing is attached {side} stage {number}."
     :nothing_parked(place) => "nothing is parked {place}."
     :not_a_step => "commas can only join a mission's steps, as in 'drop, burn'."
-    :in_list(cause, number, count) => "{cause.explanation()}\nThat was step {number} of {count}."
+    :in_list(cause, number, count) =>
+      "{cause.explanation()}\nThat was step {number} of {count}, so none of the steps was made."
   }
 }
