@@ -1,0 +1,33 @@
+// The cause that a debriefing or a plan gives for a shortfall.
+import ./transcript { notebook_after, say }
+
+// The plan for Pip has to give it, and so does the debriefing on the pad.
+fn expect_cause(ship: Str, cause: Str) {
+  var notebook = notebook_after(["add {ship}"])
+  expect say(edit notebook, "plan pip").lines()[1] == cause
+  _ = say(edit notebook, "mission pip")
+  expect say(edit notebook, "debrief").lines().last_items(2)[0] == cause
+}
+
+test "a ship with no engine is told so" {
+  expect_cause(each("silo pod", "barrel separator pod"), "The ship has no engine.")
+}
+
+test "a ship that's stacked upside down is told so" {
+  expect_cause(
+    "pod separator heron barrel",
+    "Stage 2 is above the cabin, so it can't fire for the last 9,400 m/s of the liftoff from home.",
+  )
+}
+
+test "a stage with fuel but no engine is named" {
+  expect_cause(
+    "condor silo silo separator barrel pod",
+    "Stage 2 has fuel but no engine for the last 4,346 m/s of the liftoff from home.",
+  )
+}
+
+test "the engines have no fuel if no attached stage has any where the flight stops" {
+  (ship, to_go) = each(("barrel separator heron pod", "9,400"), ("heron barrel pod", "3,330"))
+  expect_cause(ship, "The engines have no fuel for the last {to_go} m/s of the liftoff from home.")
+}
