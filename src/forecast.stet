@@ -12,6 +12,14 @@ pub data Shortfall {
 
 pub type Cause = out_of_fuel | too_heavy(stage_number: Int, thrust: Int, weight: Int)
 
+// Whether what the designer is told is so of this ship.
+pub spec fn Cause.is_true_of(self, stages: [Stage]) -> Bool {
+  match self {
+    :out_of_fuel => every stage in stages { not stage.is_attached() or stage.fuel == 0 }
+    :too_heavy(_, thrust, weight) => thrust <= weight
+  }
+}
+
 // A plan lists the legs that the ship docks before. What's parked may be the ride home, or dead
 // weight, so there's a plan for each choice.
 const all_plans: List<List<Leg>> = choices_of_legs()
@@ -139,6 +147,7 @@ fn fly_on(edit mission: Mission, plan: [Leg]) -> Shortfall? {
   claim succeeds and (result is none) == (mission.position is :after(:reentry))
   claim if succeeds and result is some(shortfall) {
     shortfall.is_left_at(mission.position, old mission.moon)
+      and shortfall.cause.is_true_of(mission.stages)
   }
 
   // Flying on never turns a ship back.
@@ -147,7 +156,10 @@ fn fly_on(edit mission: Mission, plan: [Leg]) -> Shortfall? {
   var too_weak_to_land: Shortfall? = none
   loop {
     invariant if mission.has_turned_back() { old mission.has_turned_back() }
-    invariant if too_weak_to_land is some(lower) { lower.leg is :descent }
+    invariant if too_weak_to_land is some(lower) {
+      lower.leg is :descent and lower.cause is :too_heavy(_, thrust, weight) and thrust <= weight
+    }
+
     decreases left_to_spend(mission.stages)
 
     spec at_start = left_to_spend(mission.stages)
@@ -187,6 +199,7 @@ fn burn_or_drop(edit mission: Mission) -> Cause? {
       mission == old mission
     }
 
+  claim if succeeds and result is some(cause) { cause.is_true_of(mission.stages) }
   claim if mission.has_turned_back() { old mission.has_turned_back() }
 
   _ = mission.fly_next() catch refusal {
