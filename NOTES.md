@@ -19,6 +19,7 @@ None.
 13. A list of steps that's accepted leaves my ship just as typing its steps one to a line would.
 14. I can paste whatever follows "To fly it: " in a plan as one line, and I end just as the plan said.
 15. If I fly on stage by stage, and dock just when a reply tells me to, I get at least as far as the debriefing said.
+16. The cause that I'm given for a shortfall is true of my ship where that flight stops.
 
 ## Other rules
 - A notebook ends with its connection. To keep a ship, the designer copies the one line that builds it again.
@@ -35,6 +36,7 @@ None.
 - Before a mission is over, the debriefing flies a copy of it to the end. That burns each stage dry and drops it, and drops a stage that's too weak to land on the moon. It docks with what's parked where the ship is, or anywhere along the way, if that helps.
 - That forecast parks nothing, and says so. So a ship that only gets home by leaving half of itself in orbit is told that it "will fall short" until she has parked that half.
 - The verdict gives the place where that copy really stops, and the cause there. A stage that's too weak to land is only named when no stage above it gets the ship any farther, by 1 m/s or more. If that's true of several, it's the lowest.
+- Unless a stage is too weak, the cause in a debriefing or a plan is the first of these that fits. The design has no engine at all: "The ship has no engine." No attached stage has fuel where that flight stops: "The engines have no fuel for ...". The lowest attached stage with fuel there has no engine: "Stage 2 has fuel but no engine for ...". It has one: "Stage 2 is above the cabin, so it can't fire for ...".
 - A ship has turned back if it has never landed on its moon in this mission, and the last maneuver that it began is the transfer home or the landing at home. If it isn't home yet and can get there, the verdict is "The ship can get home, but it turned back without landing on Luma.", with its moon's name.
 - "Type 'dock' first." is said whenever docking here and now gets that copy farther than going on without. All ways that get home are equally far, and in a tie it isn't said. It follows "Next is ..." on the same line, wherever that appears, and is the debriefing's last line.
 - In the middle of a maneuver, the advice is what that copy does next: the drops and the burn, or `debrief` if it can go no farther.

@@ -31,3 +31,19 @@ test "the engines have no fuel if no attached stage has any where the flight sto
   (ship, to_go) = each(("barrel separator heron pod", "9,400"), ("heron barrel pod", "3,330"))
   expect_cause(ship, "The engines have no fuel for the last {to_go} m/s of the liftoff from home.")
 }
+
+test "of several stages that have fuel, the lowest is named" {
+  ending = "for the last 9,400 m/s of the liftoff from home."
+  expect_cause("pod separator drum separator wren drum", "Stage 2 has fuel but no engine {ending}")
+  expect_cause(
+    "wren pod separator wren drum separator drum",
+    "Stage 2 is above the cabin, so it can't fire {ending}",
+  )
+}
+
+test "an engine that's dropped or parked is still the design's, but its fuel isn't the ship's" {
+  var notebook = notebook_after(["add wren drum separator pod", "mission pip"])
+  _ = say(edit notebook, each("drop", "park below 2"))
+  expect say(edit notebook, "debrief").lines().last_items(2)[0]
+    == "The engines have no fuel for the last 9,400 m/s of the liftoff from home."
+}

@@ -74,8 +74,12 @@ fn way_home(mission: Mission) -> Text {
 
 pub fn explanation(shortfall: Shortfall, moon: Moon) -> Text {
   leg = shortfall.leg.title(moon)
+  rest = "the last {speed(shortfall.to_go)} of the {leg}"
   match shortfall.cause {
-    :out_of_fuel => "The engines have no fuel for the last {speed(shortfall.to_go)} of the {leg}."
+    :no_engine_at_all => "The ship has no engine."
+    :out_of_fuel => "The engines have no fuel for {rest}."
+    :fuel_without_engine(number) => "Stage {number} has fuel but no engine for {rest}."
+    :above_cabin(number) => "Stage {number} is above the cabin, so it can't fire for {rest}."
     :too_heavy(number, thrust, weight) => "Stage {number} is too weak for the {leg}: {force(thrust)} against a weight of {force(weight)}."
   }
 }

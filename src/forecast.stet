@@ -10,14 +10,35 @@ pub data Shortfall {
   cause: Cause,
 }
 
-pub type Cause = out_of_fuel | too_heavy(stage_number: Int, thrust: Int, weight: Int)
+pub type Cause =
+  | no_engine_at_all
+  | out_of_fuel
+  | fuel_without_engine(stage_number: Int)
+  | above_cabin(stage_number: Int)
+  | too_heavy(stage_number: Int, thrust: Int, weight: Int)
 
 // Whether what the designer is told is so of this ship.
 pub spec fn Cause.is_true_of(self, stages: [Stage]) -> Bool {
   match self {
+    :no_engine_at_all => every stage in stages { not stage.has_engine() }
     :out_of_fuel => every stage in stages { not stage.is_attached() or stage.fuel == 0 }
+    :fuel_without_engine(number) =>
+      is_lowest_with_fuel(stages, number) and not stages[number - 1].has_engine()
+    :above_cabin(number) => is_lowest_with_fuel(stages, number)
+      and stages[number - 1].has_engine()
+      and every index, stage in stages {
+        if stage.is_attached() and stage.has_cabin() { index + 1 < number }
+      }
     :too_heavy(_, thrust, weight) => thrust <= weight
   }
+}
+
+// Whether the stage with this number is the lowest that's attached and has fuel.
+spec fn is_lowest_with_fuel(stages: [Stage], number: Int) -> Bool {
+  1 <= number <= stages.size
+    and stages[number - 1].is_attached()
+    and stages[number - 1].fuel > 0
+    and every index in 0..number - 1 { not stages[index].is_attached() or stages[index].fuel == 0 }
 }
 
 // A plan lists the legs that the ship docks before. What's parked may be the ride home, or dead
@@ -176,7 +197,7 @@ fn fly_on(edit mission: Mission, plan: [Leg]) -> Shortfall? {
     // A weak stage may be a tug that was never meant to land. It's only to blame if the stages
     // above it get the ship no farther.
     if too_weak_to_land is some(lower) and lower.to_go == to_go { shortfall = lower }
-    if cause is :out_of_fuel or not mission.can_drop() { return shortfall }
+    if cause is not :too_heavy(_, _, _) or not mission.can_drop() { return shortfall }
     too_weak_to_land = shortfall
     _ = mission.drop() catch _ { panic("there's a cabin above it") }
     prove left_to_spend(mission.stages) < at_start
@@ -205,10 +226,20 @@ fn burn_or_drop(edit mission: Mission) -> Cause? {
   _ = mission.fly_next() catch refusal {
     match refusal {
       :too_heavy(stage_number, thrust, weight) => return :too_heavy(stage_number, thrust, weight)
-      :no_engine(_) | :no_fuel(_) => _ = mission.drop() catch :no_cabin { return :out_of_fuel }
+      :no_engine(_) | :no_fuel(_) => _ = mission.drop() catch :no_cabin {
+        return why_no_stage_fires(mission.stages)
+      }
       else => panic("the trip's next maneuver suits the place")
     }
   }
 
   none
+}
+
+// For a ship whose lowest stage can't fire, and holds its last cabin.
+fn why_no_stage_fires(stages: [Stage]) -> Cause {
+  if not stages.any(stage => stage.has_engine()) { return :no_engine_at_all }
+  index =
+    stages.find_where(stage => stage.is_attached() and stage.fuel > 0) else return :out_of_fuel
+  if stages[index].has_engine() { :above_cabin(index + 1) } else { :fuel_without_engine(index + 1) }
 }

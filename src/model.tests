@@ -283,10 +283,22 @@ fn Model.stop(self) -> Stop {
     "Stage {@ship()[0].stage} is too weak for the {stuck.title()}: "
       + "{thrust.with_commas()} N against a weight of {weight.with_commas()} N."
   } else {
-    "The engines have no fuel for the last {stuck.to_go.with_commas()} m/s of the {stuck.title()}."
+    @why_nothing_fires("for the last {stuck.to_go.with_commas()} m/s of the {stuck.title()}.")
   }
 
   Stop { reason, is_too_weak, missing: @rest_of_trip() }
+}
+
+fn Model.why_nothing_fires(self, ending: Str) -> Text {
+  engines = @pieces.filter(piece => piece.part.kind is :engine)
+  if engines.is_empty() { return "The ship has no engine." }
+  fueled = @ship().filter(piece => piece.fuel > 0).map(piece => piece.stage)
+  stage = fueled.min() else return "The engines have no fuel {ending}"
+  if engines.all(engine => engine.stage != stage) {
+    "Stage {stage} has fuel but no engine {ending}"
+  } else {
+    "Stage {stage} is above the cabin, so it can't fire {ending}"
+  }
 }
 
 fn Model.rest_of_trip(self) -> Int {
@@ -761,6 +773,9 @@ test "plans for random expeditions agree with the model, and come true" {
     "With 'park above",
     "With 'park below",
     "too weak for the landing",
+    "The engines have no fuel",
+    "has fuel but no engine",
+    "is above the cabin",
     "drop, drop",
     "After 'insert",
     "After 'remove",

@@ -69,6 +69,8 @@ pub fn Stage.thrust(self) -> Int { @parts.sum(part => part.thrust) }
 
 pub fn Stage.can_fire(self) -> Bool { @fuel > 0 and @thrust() > 0 }
 
+pub fn Stage.has_engine(self) -> Bool { @parts.any(part => part.kind is :engine) }
+
 pub fn Stage.has_cabin(self) -> Bool { @parts.any(part => part.kind is :cabin) }
 
 // The exhaust speed of all the engines together, which is their thrust divided by the fuel that
@@ -80,7 +82,7 @@ pub fn Stage.exhaust_speed(self) -> ExhaustSpeed? {
       and speed.fuel == @parts.sum(part => part.trial_fuel())
   }
 
-  if not @parts.any(part => part.kind is :engine) { return none }
+  if not @has_engine() { return none }
   ExhaustSpeed {
     impulse: @thrust() * catalog.trial_seconds,
     fuel: @parts.sum(part => part.trial_fuel()),

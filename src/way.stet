@@ -131,9 +131,10 @@ fn finish(edit mission: Mission, parking: Parking?) -> Outcome? {
       and (mission.burns.any(burn => burn.leg is :descent) or old mission.has_turned_back())
   }
 
-  // It's only short if the ship stopped before then, just where the shortfall says.
+  // It's only short if the ship stopped before then, just where and why the shortfall says.
   claim if succeeds and result is some(:short(missing, shortfall)) {
     shortfall.is_left_at(mission.position, old mission.moon)
+      and shortfall.cause.is_true_of(mission.stages)
       and missing == shortfall.to_get_home(old mission.moon)
   }
 
