@@ -1,10 +1,12 @@
 // The cause that a debriefing or a plan gives for a shortfall.
 import ./transcript { notebook_after, say }
 
-// The plan for Pip has to give it, and so does the debriefing on the pad.
+// For a ship that doesn't reach home orbit. Its plan has to give the cause, and so does the
+// debriefing on the pad.
 fn expect_cause(ship: Str, cause: Str) {
   var notebook = notebook_after(["add {ship}"])
-  expect say(edit notebook, "plan pip").lines()[1] == cause
+  plan = say(edit notebook, "plan pip")
+  expect plan.lines()[1] == cause and not plan.contains("Other ways")
   _ = say(edit notebook, "mission pip")
   expect say(edit notebook, "debrief").lines().last_items(2)[0] == cause
 }

@@ -101,6 +101,37 @@ test "a mother ship on top waits in orbit, and the cause is that way's" {
   ]
 }
 
+const other_ways = "Other ways, such as parking in home orbit or not docking, weren't tried."
+
+test "a ship that's called short, but gets home by not docking, is warned of other ways" {
+  ship = "condor silo silo silo separator barrel moth barrel barrel separator wren drum pod separator flask capsule"
+  to_orbit = "mission luma, liftoff, drop, burn, transfer, park above 3, land, drop, burn, liftoff"
+  expect plan_for(ship, "luma") == [
+    "Parking nothing: 2,534 m/s short.",
+    "With 'park above 3' at Luma: 637 m/s short.",
+    "Stage 4 has fuel but no engine for the last 537 m/s of the transfer home.",
+    other_ways,
+    "To fly it: {to_orbit}, dock, transfer",
+    "After 'insert 15 moth': 157 m/s short.",
+  ]
+
+  var notebook = notebook_after(["add {ship}", "{to_orbit}, transfer, land"])
+  expect say(edit notebook, "debrief")
+    .ends_with("It worked! The ship landed on Luma and came home.")
+}
+
+test "other ways are only mentioned to a ship of two stages or more that reaches home orbit" {
+  for (ship, cause, is_warned) in [
+    ("roc tower tower separator pod", "liftoff from home.", false),
+    ("heron heron heron heron heron tower pod", "transfer to Pip.", false),
+    ("heron heron heron heron heron tower pod separator", "transfer to Pip.", false),
+    ("heron heron heron heron heron tower separator pod", "transfer to Pip.", true),
+  ] {
+    plan = plan_for(ship, "pip")
+    expect plan[1].ends_with(cause) and plan.has(other_ways) == is_warned
+  }
+}
+
 test "of two ways that get home, the best has more to spare" {
   ship = "roc tower separator heron silo separator moth barrel separator wren drum pod"
   expect plan_for(ship, "pip") == [
