@@ -271,7 +271,7 @@ fn Model.accepts(edit self, line: Str) -> Bool {
 
 // ## The forecast, as NOTES.md describes it
 
-data Stop { reason: Text, is_too_weak: Bool, missing: Int }
+data Stop { reason: Text, is_too_weak: Bool, missing: Int, has_orbited: Bool }
 
 // Why `burn` is refused, and what the trip takes from here.
 fn Model.stop(self) -> Stop {
@@ -286,7 +286,12 @@ fn Model.stop(self) -> Stop {
     @why_nothing_fires("for the last {stuck.to_go.with_commas()} m/s of the {stuck.title()}.")
   }
 
-  Stop { reason, is_too_weak, missing: @rest_of_trip() }
+  Stop {
+    reason,
+    is_too_weak,
+    missing: @rest_of_trip(),
+    has_orbited: @places_reached.has("home orbit"),
+  }
 }
 
 fn Model.why_nothing_fires(self, ending: Str) -> Text {
@@ -511,6 +516,10 @@ fn expected_plan(parts: [Part], moon: Moon) -> Text {
   }
 
   if best.stop is some(stop) { plan.add("{stop.reason}\n") }
+  if best.stop?.has_orbited == true and model.pieces.any(piece => piece.stage == 2) {
+    plan.add("Other ways, such as parking in home orbit or not docking, weren't tried.\n")
+  }
+
   plan.add("To fly it: {best.commands.join(", ")}")
   if best.stop is some(stop) and model.pieces.all(piece => piece.stage <= 12) {
     plan.add("\n{model.best_edit(stop.missing)}")
@@ -776,6 +785,7 @@ test "plans for random expeditions agree with the model, and come true" {
     "The engines have no fuel",
     "has fuel but no engine",
     "is above the cabin",
+    "Other ways",
     "drop, drop",
     "After 'insert",
     "After 'remove",
