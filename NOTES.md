@@ -45,7 +45,7 @@ None.
 - Each of a plan's ways starts on the pad with full tanks, and is flown stage by stage, as the debriefing supposes. In both, a stage that's too weak for a liftoff ends the flight.
 - A way's outcome is "825 m/s short.", with what the rest of the trip takes, or "home with 68 m/s to spare." What's to spare is what the ship could still get, once home, by burning each attached stage dry and dropping it, from the lowest up to the highest that has a cabin, whatever the thrust. Each stage's share is rounded down. It may be 0.
 - The best way gets home with the most to spare or, if none gets home, is the least short. Ties go to parking nothing, then the lowest stage number, then `above`.
-- A plan's lines are the outcome of parking nothing; that of the best way, if it parks; the debriefing's line for the cause, if the best way falls short; that way's commands; and the edit that helps most, if it falls short and the ship has 12 stages or fewer.
+- A plan's lines are the outcome of parking nothing; that of the best way, if it parks; the debriefing's line for the cause, if the best way falls short; "Other ways, such as parking in home orbit or not docking, weren't tried.", if it falls short after reaching home orbit and the ship has two stages or more; that way's commands; and the edit that helps most, if it falls short and the ship has 12 stages or fewer.
 - A plan's commands run from `mission` to the last burn. A maneuver is begun by its name and carried on by `burn`. A stage is only dropped when it can't make the next burn, and a `park` or `dock` comes before that drop.
 - A plan tries each of these edits that the workshop would accept, one at a time: any engine at the bottom of any stage, any tank just above a stage's highest engine, and removing any one tank or engine.
 - It names the edit whose best way is least short, where any that gets home counts as 0. Ties go to the lightest ship at launch, then the lowest slot. If none leaves the ship less short than it is, the line is "Adding or removing one tank or engine wouldn't help."

@@ -16,10 +16,17 @@ pub fn page(design: Design, moon: Moon) -> Text {
     lines.push("With '{parked.action().line()}' at {moon.title}: {phrase(best.outcome)}")
   }
 
-  if best.outcome is :short(_, shortfall) { lines.push(debrief.explanation(shortfall, moon)) }
+  stage_count = stage.split(design.parts).size
+  if best.outcome is :short(_, shortfall) {
+    lines.push(debrief.explanation(shortfall, moon))
+    if stage_count >= 2 and shortfall.leg is not :launch {
+      lines.push("Other ways, such as parking in home orbit or not docking, weren't tried.")
+    }
+  }
+
   actions = directions.to_fly(design, moon, best.parking).map(action => ", {action.line()}")
   lines.push("To fly it: mission {moon.name}{actions.join("")}")
-  if best.outcome is :short(missing, _) and stage.split(design.parts).size <= remedy.max_stages {
+  if best.outcome is :short(missing, _) and stage_count <= remedy.max_stages {
     lines.push(advice(design, moon, missing))
   }
 

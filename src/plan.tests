@@ -6,6 +6,8 @@ const tug_ship = "roc tower tower separator heron heron silo silo separator moth
 
 const mother_ship = "roc tower separator heron silo separator moth barrel separator wren drum pod separator wren flask capsule"
 
+const other_ways = "Other ways, such as parking in home orbit or not docking, weren't tried."
+
 fn plan_after(lines: [Str], moon: Str) -> List<Text> {
   var notebook = notebook_after(lines)
   say(edit notebook, "plan {moon}").lines().map(line => copy line)
@@ -17,12 +19,14 @@ test "a plan says how short a ship falls, why, and what helps most, until it get
   expect plan_for(pip_ship, "pip") == [
     "Parking nothing: 825 m/s short.",
     "The engines have no fuel for the last 325 m/s of the liftoff from Pip.",
+    other_ways,
     "To fly it: mission pip, liftoff, drop, burn, transfer, drop, burn, land, liftoff",
     "After 'insert 2 silo': 113 m/s short.",
   ]
   expect plan_after(["add {pip_ship}", "insert 2 silo"], "pip") == [
     "Parking nothing: 113 m/s short.",
     "The engines have no fuel for the last 13 m/s of the transfer home.",
+    other_ways,
     "To fly it: mission pip, liftoff, drop, burn, transfer, drop, burn, land, liftoff, transfer",
     "After 'insert 1 heron': home with 68 m/s to spare.",
   ]
@@ -96,12 +100,11 @@ test "a mother ship on top waits in orbit, and the cause is that way's" {
     "Parking nothing: 2,892 m/s short.",
     "With 'park above 4' at Luma: 529 m/s short.",
     "The engines have no fuel for the last 429 m/s of the transfer home.",
+    other_ways,
     "To fly it: mission luma, liftoff, drop, burn, drop, burn, transfer, park above 4, land, drop, burn, liftoff, dock, transfer, drop, burn",
     "After 'insert 2 tower': home with 29 m/s to spare.",
   ]
 }
-
-const other_ways = "Other ways, such as parking in home orbit or not docking, weren't tried."
 
 test "a ship that's called short, but gets home by not docking, is warned of other ways" {
   ship = "condor silo silo silo separator barrel moth barrel barrel separator wren drum pod separator flask capsule"
