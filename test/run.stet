@@ -5,6 +5,8 @@ import net
 import settings
 import tasks
 
+const prompt = "workshop> "
+
 fn main() {
   program = Env.get("PROGRAM") else panic("PROGRAM isn't set")
   port = settings.port("PORT") else panic("PORT isn't set")
@@ -17,6 +19,7 @@ fn main() {
   _ = tasks.map_index(200, _ => type_the_longest_lists(port))
 
   stop_in_the_middle_of_a_long_line(server, port)
+  stop_with_plans_waiting(start_server(program, port, []), port)
 
   few_files = exec.ResourceLimit { resource: :files, soft: 128, hard: 128 }
   small_server = start_server(program, port, [few_files])
@@ -41,10 +44,25 @@ fn stop_in_the_middle_of_a_long_line(server: exec.Child, port: net.Port) {
   client.add("add heron barrel pod\n{"x".repeat(5_000)}".bytes)
   check_reply(read_to_prompt(client), "3 parts in 1 stage")
   stop_server(server)
-  check_whole_reply(
-    read_to_end(client),
-    "\nTo build your ship again: add heron barrel pod\nThe server is shutting down.\n",
-  )
+  check_whole_reply(read_to_end(client), farewell("heron barrel pod"))
+}
+
+fn stop_with_plans_waiting(server: exec.Child, port: net.Port) {
+  client = client_with_slowest_ship(port)
+  plan = ask(client, "plan luma")
+  client.add("plan luma\n".repeat(600).bytes)
+  (heard, _) = tasks.all(() => read_to_end(client), () => stop_server(server))
+  check_whole_reply(heard, "{plan.repeat(heard.count(prompt))}{farewell(slowest_ship())}")
+}
+
+fn client_with_slowest_ship(port: net.Port) -> net.Conn {
+  client = greeted_client(port)
+  check_reply(ask(client, "add {slowest_ship()}"), "199 parts in 12 stages, 5,862,380 kg.")
+  client
+}
+
+fn farewell(ship: Str) -> Text {
+  "\nTo build your ship again: add {ship}\nThe server is shutting down.\n"
 }
 
 fn fill_the_server(port: net.Port, room: Int) {
@@ -74,12 +92,16 @@ fn fly_to_pip_and_back(port: net.Port) {
   check_reply(converse(port, "{ship}\nmission pip\n{flight}\ndebrief"), "It worked!")
 }
 
-// Both reach the moon's orbit with a cabin in each upper stage, so they can park in many ways.
-fn plan_the_hardest_ships(port: net.Port) {
-  // It has 12 stages and room for one more part, so every edit is tried too.
+// It has 12 stages and room for one more part, so its plan tries every edit.
+fn slowest_ship() -> Text {
   booster = "{"roc ".repeat(9)}{"tower ".repeat(20)}separator heron heron heron tower tower tower"
   lander = " separator pod finch flask{" wren".repeat(12)}"
-  reply = timed_plan(port, "{booster}{lander.repeat(10)} wren wren wren", "luma")
+  "{booster}{lander.repeat(10)} wren wren wren"
+}
+
+// Both reach the moon's orbit with a cabin in each upper stage, so they can park in many ways.
+fn plan_the_hardest_ships(port: net.Port) {
+  reply = timed_plan(port, slowest_ship(), "luma")
   check_reply(reply, "199 parts in 12 stages")
   check_reply(reply, "With 'park above 11' at Luma: 1,576 m/s short.")
   check_reply(reply, "After 'insert ")
@@ -152,9 +174,14 @@ fn greeted_client(port: net.Port) -> net.Conn {
   client
 }
 
+fn ask(client: net.Conn, line: Str) -> Text {
+  client.add("{line}\n".bytes)
+  read_to_prompt(client)
+}
+
 fn read_to_prompt(client: net.Conn) -> Text {
   var heard = List<u8>()
-  while not heard.ends_with("workshop> ") and client.next() is some(bytes) { heard.extend(bytes) }
+  while not heard.ends_with(prompt) and client.next() is some(bytes) { heard.extend(bytes) }
   heard.utf8_lossy()
 }
 
