@@ -20,6 +20,9 @@ fn main() {
 
   stop_in_the_middle_of_a_long_line(server, port)
   stop_with_plans_waiting(start_server(program, port, []), port)
+  for backlog in backlogs {
+    stop_with_backlog(start_server(program, port, []), port, backlog)
+  }
 
   few_files = exec.ResourceLimit { resource: :files, soft: 128, hard: 128 }
   small_server = start_server(program, port, [few_files])
@@ -53,6 +56,44 @@ fn stop_with_plans_waiting(server: exec.Child, port: net.Port) {
   client.add("plan luma\n".repeat(600).bytes)
   (heard, _) = tasks.all(() => read_to_end(client), () => stop_server(server))
   check_whole_reply(heard, "{plan.repeat(heard.count(prompt))}{farewell(slowest_ship())}")
+}
+
+// Each caller sends rounds of `command`, an edit, `command` and the edit's undoing, in one write.
+data Backlog { command: Text, rounds: Int, callers: Int = 1, reads_slowly: Bool = false }
+
+// In each of these, something takes longer than a shutdown has, or is more than a socket holds.
+const backlogs: List<Backlog> = [
+  Backlog { command: "plan luma", rounds: 300 },
+  Backlog { command: "plan luma", rounds: 300_000 },
+  Backlog { command: "plan luma", rounds: 300, callers: 500 },
+  Backlog { command: "help", rounds: 1_000_000 },
+  Backlog { command: "help", rounds: 1_000, reads_slowly: true },
+  Backlog { command: "show", rounds: 1_000, reads_slowly: true },
+]
+
+// Each caller has to get whole replies to her first commands, and then the ship as those left it.
+fn stop_with_backlog(server: exec.Child, port: net.Port, backlog: Backlog) {
+  clients = tasks.map_index(backlog.callers, _ => client_with_slowest_ship(port))
+  round: List<Text> = [backlog.command, "remove 199", backlog.command, "add wren"]
+  replies = round.map(line => ask(clients[0], line))
+  lines = "{round.join("\n")}\n".repeat(backlog.rounds)
+  (transcripts, _, _) = tasks.all(
+    () => tasks.map(clients, client => {
+      if backlog.reads_slowly { read_slowly(client) } else { read_to_end(client) }
+    }),
+    () => tasks.map(clients, client => client.add(lines.bytes)),
+    () => {
+      _ = tasks.sleep(200ms)
+      stop_server(server)
+    },
+  )
+
+  for heard in transcripts {
+    made = heard.count(prompt)
+    answered = replies.join("").repeat(made / 4) + replies[..made % 4].join("")
+    ship: Text = if made % 4 >= 2 { slowest_ship().trim_suffix(" wren") } else { slowest_ship() }
+    check_whole_reply(heard, "{answered}{farewell(ship)}")
+  }
 }
 
 fn client_with_slowest_ship(port: net.Port) -> net.Conn {
@@ -190,6 +231,17 @@ fn read_to_end(client: net.Conn) -> Text {
   var heard = List<u8>()
   while client.next() is some(bytes) { heard.extend(bytes) }
   heard.utf8_lossy()
+}
+
+// It takes 10 KB a second, for longer than a shutdown lasts, and then the rest.
+fn read_slowly(client: net.Conn) -> Text {
+  var heard = List<u8>()
+  for _ in 0..45 {
+    if Net.read(client, edit heard, 1_000) is not :ok(_) { panic("the replies ended early") }
+    _ = tasks.sleep(100ms)
+  }
+
+  "{heard.utf8_lossy()}{read_to_end(client)}"
 }
 
 fn check_whole_reply(reply: Str, expected: Str) {
