@@ -20,6 +20,7 @@ None.
 14. I can paste whatever follows "To fly it: " in a plan as one line, and I end just as the plan said.
 15. If I fly on stage by stage, and dock just when a reply tells me to, I get at least as far as the debriefing said.
 16. The cause that I'm given for a shortfall is true of my ship where that flight stops.
+17. If I'm reading my replies, a shutdown gives my ship back, however many commands I have waiting.
 
 ## Other rules
 - A notebook ends with its connection. To keep a ship, the designer copies the one line that builds it again.
@@ -57,3 +58,5 @@ None.
 - A ship has 200 parts at most, and a line has 4,096 characters of plain ASCII at most.
 - A caller who finds the server full is told so, and is hung up on. The others keep their ships.
 - The server hangs up after an hour of silence. Then, and when it shuts down, it first sends the line that builds the ship again, even in the middle of a line of any length.
+- Ctrl-C and SIGTERM shut the server down. Commands that are still waiting aren't carried out. Those that were get whole replies, and the ship that's given back is as they left it. SIGHUP ends the server at once, with no farewell.
+- A caller's commands wait while she's far behind in reading their replies. If she never reads them, she's cut off after some minutes.

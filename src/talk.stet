@@ -1,5 +1,6 @@
 // Handles one connection, which has a notebook of its own.
 import net
+import serving
 import tasks
 import server/listener
 import ./notebook { Notebook }
@@ -8,6 +9,11 @@ import ./reference
 import ./refusal { Refusal }
 
 const max_line_size = 4_096
+
+// Replies are sent in batches of about this many bytes. The next batch waits while the caller has
+// more than `max_backlog` bytes still to receive.
+const batch_size = 16 << 10
+const max_backlog = 64 << 10
 
 pub const options: listener.Options = listener.Options {
   idle_timeout: 1h,  // A person is typing, and may stop to think.
@@ -33,9 +39,16 @@ pub fn handle_connection(edit connection: listener.Connection) {
 // A line that isn't a command leaves the connection open. A typo mustn't cost the designer her
 // ship, and a caller that speaks some other protocol can reach nothing but its own notebook.
 fn converse(edit connection: listener.Connection, edit notebook: Notebook) {
-  var reply: Text = "{reference.greeting}\n"
+  var reply: Text = "{reference.greeting}\n", batched = 0
   loop {
-    connection.send("{reply}{notebook.prompt()}")
+    output = "{reply}{notebook.prompt()}"
+    connection.send(output)
+    batched += output.size
+    if batched >= batch_size {
+      let_caller_catch_up(edit connection)
+      batched = 0
+    }
+
     connection.mark_idle()  // A shutdown doesn't wait for a connection that is between requests.
     reply = {
       match protocol.parse(read_line(edit connection)) {
@@ -49,17 +62,40 @@ fn converse(edit connection: listener.Connection, edit notebook: Notebook) {
   }
 }
 
+// A write that's waiting for a slow reader could outlast a shutdown, which would then reset the
+// connection. So this waits instead, while the system still has room for a farewell.
+fn let_caller_catch_up(edit connection: listener.Connection) {
+  connection.flush()
+  socket = connection.socket
+  deadline = Clock.monotonic() + options.write_timeout
+  while Net.unacked_bytes(socket) > max_backlog and Clock.monotonic() < deadline {
+    if serving.is_shutting_down() or Net.peek(socket) is :broken { return }
+    if tasks.sleep(10ms) is not :woke { return }
+  }
+}
+
 fn read_line(edit connection: listener.Connection) -> List<u8> {
-  connection.read_line(max_line_size) catch :too_long {
+  line = connection.read_line(max_line_size) catch :too_long {
     skip_long_line(edit connection)
     fail Refusal.line_too_long(max_line_size)
   }
+
+  give_up_if_stopping()
+  line
+}
+
+// In a shutdown the listener still hands over all that has arrived, which may take longer to
+// answer than the shutdown lasts.
+fn give_up_if_stopping() {
+  // listener.is_draining would only say so after dozens of busy callers had had another turn.
+  if serving.is_shutting_down() { fail listener.EndReason.draining }
 }
 
 // Nothing can be sent once Connection.skip_line has been interrupted, not even a farewell. So this
 // drops the line a piece at a time, and only ever waits as it would for a short one.
 fn skip_long_line(edit connection: listener.Connection) {
   loop {
+    give_up_if_stopping()
     connection.skip(max_line_size)
     _ = connection.read_line(max_line_size) catch :too_long { continue }
     return

@@ -13,6 +13,7 @@ fn main() {
   server = start_server(program, port, [])
   fly_to_pip_and_back(port)
   check_reply(converse(port, "{"x".repeat(10_000_000)}\nadd pod"), "1 part in 1 stage")
+  fall_behind_and_catch_up(port)
   plan_the_hardest_ships(port)
   _ = tasks.map_index(200, _ => fly_the_largest_ship(port))
   paste_a_plan_with_the_most_stages(port)
@@ -131,6 +132,15 @@ fn fly_to_pip_and_back(port: net.Port) {
   ship = "add condor silo silo silo separator heron barrel barrel barrel separator wren drum pod"
   flight = "liftoff\ndrop\nburn\ntransfer\ndrop\nburn\nland\nliftoff\ntransfer\nland"
   check_reply(converse(port, "{ship}\nmission pip\n{flight}\ndebrief"), "It worked!")
+}
+
+// Her commands wait while she isn't reading, and none is lost.
+fn fall_behind_and_catch_up(port: net.Port) {
+  client = greeted_client(port)
+  help = ask(client, "help")
+  client.add("{"help\n".repeat(2_000)}quit\n".bytes)
+  _ = tasks.sleep(300ms)
+  check_whole_reply(read_to_end(client), "{help.repeat(2_000)}Goodbye.\n")
 }
 
 // It has 12 stages and room for one more part, so its plan tries every edit.
