@@ -18,6 +18,7 @@ fn main() {
   _ = tasks.map_index(200, _ => fly_the_largest_ship(port))
   paste_a_plan_with_the_most_stages(port)
   _ = tasks.map_index(200, _ => type_the_longest_lists(port))
+  _ = tasks.map_index(200, _ => park_in_every_place(port))
 
   stop_in_the_middle_of_a_long_line(server, port)
   stop_with_plans_waiting(start_server(program, port, []), port)
@@ -210,6 +211,18 @@ fn type_the_longest_lists(port: net.Port) {
     "That was step 454 of 454, so none of the steps was made.\nworkshop> mission pip: Mission to Pip.",
   )
   check_reply(reply, "with stage 1 lowest.\nliftoff: Stage 1 burned")
+}
+
+// With a stage in each place, the advice to dock has the most ways to compare.
+fn park_in_every_place(port: net.Port) {
+  booster = "{"roc ".repeat(5)}{"tower ".repeat(9)}separator{" heron".repeat(4)} tower tower"
+  lander = "moth moth{" barrel".repeat(4)}{" separator".repeat(166)} pod"
+  ship = "add {booster} separator {lander}{" separator".repeat(5)}"
+  outbound = "park above 172, liftoff, drop, burn, drop, park above 171, transfer, park above 170"
+  hops = "land, park above 169{", liftoff, land".repeat(4)}"
+  reply = converse(port, "{ship}\nmission pip, {outbound}, {hops}, park below 169\ndebrief")
+  check_reply(reply, "200 parts in 173 stages")
+  check_reply(reply, "Type 'dock' first.\nmission> ")
 }
 
 // Sends the lines and hangs up, and returns all that the server said.
