@@ -145,14 +145,14 @@ pub fn fly_to_moon_orbit(edit mission: Mission) {
 // none if it gets home.
 pub fn fly_home(edit mission: Mission) -> Shortfall? { fly_on(edit mission, [:inbound]) }
 
-data Rehearsal { end: Position, has_landed: Bool, shortfall: Shortfall? }
+data Rehearsal { end: Position, stages: List<Stage>, has_landed: Bool, shortfall: Shortfall? }
 
 fn rehearse(mission: Mission, plan: [Leg]) -> Rehearsal {
   claim succeeds and (result.shortfall is none) == (result.end is :after(:reentry))
 
-  // A shortfall is just what the copy was left with where it stopped.
+  // A shortfall is just what the copy was left with where it stopped, and why.
   claim if succeeds and result.shortfall is some(shortfall) {
-    shortfall.is_left_at(result.end, mission.moon)
+    shortfall.is_left_at(result.end, mission.moon) and shortfall.cause.is_true_of(result.stages)
   }
 
   claim if succeeds and result.shortfall is none { result.has_landed or mission.has_turned_back() }
@@ -160,7 +160,7 @@ fn rehearse(mission: Mission, plan: [Leg]) -> Rehearsal {
   var stand_in = copy mission
   shortfall = fly_on(edit stand_in, plan)
   has_landed = stand_in.burns.any(burn => burn.leg is :descent)
-  Rehearsal { end: stand_in.position, has_landed, shortfall }
+  Rehearsal { end: stand_in.position, stages: stand_in.stages, has_landed, shortfall }
 }
 
 fn fly_on(edit mission: Mission, plan: [Leg]) -> Shortfall? {
