@@ -6,6 +6,8 @@ Could your spaceship reach a moon and come home? This is a TCP server where you 
 
 Then, in another terminal, run `nc 127.0.0.1 9000`. Each connection has a notebook of its own. Nothing is saved, so `quit`, and `show` in the workshop, give you a line that builds your ship again.
 
+Stop the server with Ctrl-C or SIGTERM. Those are the ways that give ships back: commands that are still waiting aren't carried out, and each designer who is reading her replies gets that line. Closing the server's terminal (SIGHUP) ends it with no farewell.
+
 ## A first flight
 Type these lines. Parts are stacked from the ground up, and a separator ends a stage.
 
@@ -40,11 +42,14 @@ The debriefing lists each burn, and ends like this:
 
 Type `workshop`, `insert 7 barrel` and `insert 2 silo`, and that ship can make it. Luma is harder, and Gorm is harder still.
 
+If you park some stages, you're told "Type 'dock' first." whenever docking with them there and then gets the ship farther.
+
 ## Planning a trip
 In the workshop, `plan MOON` says how to fly your ship there and back, and changes nothing. For the ship that you first typed, `plan pip` says:
 
     Parking nothing: 825 m/s short.
     The engines have no fuel for the last 325 m/s of the liftoff from Pip.
+    Other ways, such as parking in home orbit or not docking, weren't tried.
     To fly it: mission pip, liftoff, drop, burn, transfer, drop, burn, land, liftoff
     After 'insert 2 silo': 113 m/s short.
 
@@ -54,7 +59,7 @@ A plan flies these ways, stage by stage, and gives the commands for the best:
 - One way parks nothing.
 - Each other way parks once, on arriving in the moon's orbit, and always docks on getting back there. Every `park above` and `park below` that would be accepted on arrival is tried.
 
-No other ways are tried. So a ship that's told it falls short might still get home by parking somewhere else, dropping a stage early or leaving its parked half behind.
+No other ways are tried. So a ship that's told it falls short might still get home by parking somewhere else, dropping a stage early or leaving its parked half behind. The plan says so if the ship has two stages or more, and falls short after reaching home orbit.
 
 ## Several steps at once
 Join a mission's steps with commas, as in `drop, burn`. The first may be `mission MOON`, so you can paste whatever follows "To fly it: " in a plan. Each step gets one line of the reply. After `mission pip` and `liftoff` with the ship that you first typed, `drop, burn` says:
@@ -106,26 +111,27 @@ For commands:
 To look ahead, a debriefing or a plan flies copies of your ship in several ways, under the rules above. These rules are about the ways that it tries, and a way that it doesn't try may do better:
 - A way only counts as getting home if its copy has flown there. That copy has landed on the moon too, unless your ship has already turned back.
 - A way that falls short reports just the maneuver where its copy stopped, and what was left of it.
+- Unless it names a stage as too weak, the cause that it gives is true of that copy: the design has no engine, or no attached stage has fuel, or the lowest one that has fuel has no engine, or has one but is above every attached cabin.
 - The debriefing's look ahead can't loop forever. It only finds a shortfall if none of its ways gets home, and then reports the one with the least left to go.
 - A plan's best way is at least as good as parking nothing, and as each parking in the moon's orbit that it flew. So it never falls short if one of those gets home.
 - The edit that a plan names leaves the ship less short, with just the outcome of the edited ship's best way. No other edit that it tried leaves the ship less short. If it finds none, none of those that it tried helps.
 
-The rest of looking ahead is only tested: which parkings and edits are tried, how each copy is flown, the cause of a shortfall, adding on the rest of the trip, what's to spare, ties, and the commands after "To fly it: ".
+The rest of looking ahead is only tested: which parkings and edits are tried, how each copy is flown, which stage is named as too weak, which cause comes first if two are true, when to say "Type 'dock' first." or that other ways weren't tried, adding on the rest of the trip, what's to spare, ties, and the commands after "To fly it: ".
 
 ## What's only tested
 Random missions, and generated ships, are typed into a notebook beside a plain model of the rules. That covers:
 - that each command does what it names, and which maneuver `burn` stands for
 - the fuel and speed of each burn, and the workshop's figures for each stage
 - the thrust needed after leaving the ground, and when `drop` and `park` are allowed
-- where the replies say that the ship and each stage are, and what they say to type next
+- where the replies say that the ship and each stage are, and what they say to type next, including when to dock
 - what the debriefing says each stage supplied, and its whole verdict, including the forecast, which stage it names, and when a ship counts as stranded or as having turned back
 
-The same missions hold the replies to their word, with no model: what they say to type is accepted, flying on or docking never gets a ship farther than the debriefing said, "Nothing has fallen short" can be flown on to "It worked!", and "The design fell short" is final. Generated landers on a tug are flown from the pad, and are left with just the figure that the debriefing gave.
+The same missions hold the replies to their word, with no model: what they say to type is accepted, flying on or docking never gets a ship farther than the debriefing said, "Nothing has fallen short" can be flown on to "It worked!", and "The design fell short" is final. After each step a copy flies on, docking just when a reply says to, and is left with just the figure that the debriefing gave. So are generated landers on a tug, flown from the pad.
 
 Plans for random and generated ships are compared, line for line, with the model's. With no model, each plan's commands are also typed, both one to a line and pasted as one, and its edit is made, to see that it comes true.
 
 Random lists of steps are compared with the model, and their replies and refusals with those of the same steps typed one to a line.
 
-Example tests cover a plan's ties, limits and refusals, the pieces of a list that aren't steps, the rocket equation where it's within a hair of a whole m/s, the parsing, the rest of the wording, and connections, including that a line that isn't a command changes nothing, that the server gives a ship back before it hangs up in the middle of a line, and that a caller who finds it full is told so. A script flies the largest ship on the built server and sends it the longest lists, each for 200 callers at once. It pastes the plan of a ship with 195 stages, and checks that two of the hardest ships each get their plan within two seconds. It also fills that server, and shuts it down in the middle of a long line.
+Example tests cover a plan's ties, limits and refusals, the pieces of a list that aren't steps, the rocket equation where it's within a hair of a whole m/s, the parsing, the rest of the wording, and connections, including that a line that isn't a command changes nothing, that the server gives a ship back before it hangs up in the middle of a line, and that a caller who finds it full is told so. A script flies the largest ship on the built server and sends it the longest lists, each for 200 callers at once. It pastes the plan of a ship with 195 stages, and checks that two of the hardest ships each get their plan within two seconds. It also fills that server, and shuts it down in the middle of a long line, with millions of commands waiting, with 500 busy callers and with slow readers.
 
 The limits on a ship's parts and a line's length are checked at run time, and so are the rocket equation's inputs. Every plan also flies its best way again as it lists the commands, and checks that no step is refused and that each burn is the same.

@@ -1,4 +1,5 @@
 # Reviews
+All of the questions below have been settled. NOTES.md has the rules as they are now.
 
 ## 2027-01-07, of 5069184
 **No bug found.**
