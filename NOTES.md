@@ -59,4 +59,4 @@ None.
 - A caller who finds the server full is told so, and is hung up on. The others keep their ships.
 - The server hangs up after an hour of silence. Then, and when it shuts down, it first sends the line that builds the ship again, even in the middle of a line of any length.
 - Ctrl-C and SIGTERM shut the server down. Commands that are still waiting aren't carried out. Those that were get whole replies, and the ship that's given back is as they left it. SIGHUP ends the server at once, with no farewell.
-- A caller's commands wait while she's far behind in reading their replies. If she never reads them, she's cut off after some minutes.
+- A caller's commands wait while she's far behind in reading their replies. If she never reads them, she's cut off, which can take a quarter of an hour.

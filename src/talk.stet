@@ -68,9 +68,11 @@ fn let_caller_catch_up(edit connection: listener.Connection) {
   connection.flush()
   socket = connection.socket
   deadline = Clock.monotonic() + options.write_timeout
+  var pause = 1ms
   while Net.unacked_bytes(socket) > max_backlog and Clock.monotonic() < deadline {
     if serving.is_shutting_down() or Net.peek(socket) is :broken { return }
-    if tasks.sleep(10ms) is not :woke { return }
+    if tasks.sleep(pause) is not :woke { return }
+    pause = min(pause * 2, 250ms)
   }
 }
 
