@@ -137,6 +137,14 @@ test "a piece that isn't a step is refused before any step is tried" {
   }
 }
 
+test "no moon's mission can be a later step of a list" {
+  notebook = notebook_after(["add wren separator pod"])
+  expect notebook.prompt() == "workshop> "
+  moon = each(Moon.all).name
+  expect_refused(notebook, "mission pip, mission {moon}", not_a_step, "2 of 2")
+  expect_refused(notebook, "mission pip, drop, mission {moon}", not_a_step, "3 of 3")
+}
+
 test "any three steps do as a list what they do one to a line, from the workshop or the pad" {
   steps: List<Text> = ["liftoff", "transfer", "burn", "drop", "park below 2", "dock"]
   list = [steps[each(0..steps.size)], steps[each(0..steps.size)], steps[each(0..steps.size)]]

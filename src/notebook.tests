@@ -91,6 +91,20 @@ test "a mission needs a moon and a cabin" {
   }
 }
 
+test "the catalog has a row for each part, with what that kind of part can do" {
+  var notebook = Notebook()
+  page = say(edit notebook, "catalog")
+  lines = page.lines()
+  expect lines.size == 16
+  expect [lines[0], lines[1], lines[5], lines[11], lines[15]] == [
+    "part       kind             mass  fuel, or thrust and exhaust",
+    "pod        cabin          900 kg                               one seat, knees up",
+    "drum       tank         3,000 kg  2,750 kg of it fuel          fits in a van",
+    "moth       engine       1,500 kg  25,000 N, 8,000 m/s          sips fuel, lifts little",
+    "separator  separator      100 kg                               ends a stage",
+  ]
+}
+
 test "the moons are listed with what each leg costs" {
   var notebook = Notebook()
   expect say(edit notebook, "moons").lines() == [
@@ -155,6 +169,44 @@ test "park and dock say what's left to fly" {
     == "Parked the stages below stage 2. The ship is now 4,150 kg, with stage 2 lowest."
   expect say(edit notebook, "show").contains("540 kg  parked on the ground at home")
   expect say(edit notebook, "dock") == "Docked. The ship is now 4,910 kg, with stage 1 lowest."
+}
+
+test "a refusal says what there is nothing of, to dock with, to park or to fire" {
+  var notebook = notebook_after(["add wren separator pod", "mission pip"])
+  for (line, reply) in [
+    ("dock", "Refused: nothing is parked on the ground at home."),
+    ("park below 1", "Refused: nothing is attached below stage 1."),
+    ("park above 2", "Refused: nothing is attached above stage 2."),
+    ("drop", "Dropped stage 1. The ship is now 900 kg, with stage 2 lowest."),
+    ("liftoff", "Refused: stage 2 has no engine."),
+  ] {
+    expect say(edit notebook, line) == reply
+  }
+}
+
+test "one mission ends, and the next has full tanks" {
+  var notebook = notebook_after([
+    "add condor silo separator moth barrel pod",
+    "mission pip, liftoff, drop, burn, land",
+  ])
+  for line in ["burn", "dock", "park above 2"] {
+    expect say(edit notebook, line) == "Refused: the crew is home, so this mission is over."
+  }
+
+  expect say(edit notebook, "workshop").lines() == [
+    "Back in the workshop, with the ship as you designed it.",
+    "6 parts in 2 stages, 79,000 kg.",
+  ]
+
+  _ = say(edit notebook, "mission luma")
+  expect say(edit notebook, "show").lines() == [
+    "stage       mass  fuel left  where",
+    "    2  15,400 kg  12,000 kg  attached",
+    "    1  63,600 kg  56,000 kg  attached",
+    "",
+    "79,000 attached + 0 parked + 0 dropped + 0 burned = 79,000 kg",
+    "The ship is on the ground at home. Next is 'liftoff', which takes 9,400 m/s.",
+  ]
 }
 
 test "a designer who quits is given the line that builds her ship" {
