@@ -4,6 +4,7 @@ import exec
 import net
 import settings
 import tasks
+import unix
 
 const prompt = "workshop> "
 
@@ -11,7 +12,9 @@ fn main() {
   program = Env.get("PROGRAM") else panic("PROGRAM isn't set")
   port = settings.port("PORT") else panic("PORT isn't set")
   server = start_server(program, port, [])
+  fail_to_start(program, port)
   fly_to_pip_and_back(port)
+  end_without_a_newline(port)
   check_reply(converse(port, "{"x".repeat(10_000_000)}\nadd pod"), "1 part in 1 stage")
   fall_behind_and_catch_up(port)
   plan_the_hardest_ships(port)
@@ -21,6 +24,7 @@ fn main() {
   _ = tasks.map_index(200, _ => park_in_every_place(port))
 
   stop_in_the_middle_of_a_long_line(server, port)
+  stop_with_ctrl_c(start_server(program, port, []), port)
   stop_with_plans_waiting(start_server(program, port, []), port)
   for backlog in backlogs {
     stop_with_backlog(start_server(program, port, []), port, backlog)
@@ -40,8 +44,33 @@ fn start_server(program: Str, port: net.Port, limits: List<exec.ResourceLimit>) 
   server
 }
 
-fn stop_server(server: exec.Child) {
-  if exec.stop(server, :term, 10s) is not :exited(0) { panic("the server didn't stop cleanly") }
+fn stop_server(server: exec.Child, signal: unix.SignalKind = :term) {
+  if exec.stop(server, signal, 10s) is not :exited(0) { panic("the server didn't stop cleanly") }
+}
+
+// Another server has to be listening on the port.
+fn fail_to_start(program: Str, port: net.Port) {
+  without_address = exec.run(exec.any_program(program, []), timeout: 10s)
+  if without_address.code() != 2 { panic("a server with no address didn't exit with 2") }
+
+  second = exec.run(exec.any_program(program, ["--listen", "127.0.0.1:{port}"]), timeout: 10s)
+  if second.code() != 1 { panic("a server on a port that's in use didn't exit with 1") }
+}
+
+fn end_without_a_newline(port: net.Port) {
+  client = greeted_client(port)
+  client.add("add pod\nadd drum".bytes)
+  Net.shutdown(client)
+  check_whole_reply(read_to_end(client), "1 part in 1 stage, 900 kg.\n{prompt}")
+}
+
+fn stop_with_ctrl_c(server: exec.Child, port: net.Port) {
+  (flying, silent) = (greeted_client(port), greeted_client(port))
+  check_reply(ask(flying, "add heron barrel pod"), "3 parts in 1 stage")
+  check_reply(ask(flying, "mission pip, liftoff"), "liftoff: Stage 1 burned")
+  stop_server(server, :int)
+  check_whole_reply(read_to_end(flying), farewell("heron barrel pod"))
+  check_whole_reply(read_to_end(silent), "\nThe server is shutting down.\n")
 }
 
 fn stop_in_the_middle_of_a_long_line(server: exec.Child, port: net.Port) {
@@ -245,7 +274,10 @@ fn ask(client: net.Conn, line: Str) -> Text {
 
 fn read_to_prompt(client: net.Conn) -> Text {
   var heard = List<u8>()
-  while not heard.ends_with(prompt) and client.next() is some(bytes) { heard.extend(bytes) }
+  while not (heard.ends_with(prompt) or heard.ends_with("mission> ")) {
+    heard.extend(client.next() else break)
+  }
+
   heard.utf8_lossy()
 }
 
