@@ -1,10 +1,9 @@
 // The debriefing: what each stage supplied, and where the design fell short.
 import unicode
-import ./forecast { Shortfall }
+import ./forecast
 import ./mission { Mission }
-import ./route { Moon }
 import ./status
-import ./units { force, kg, speed }
+import ./units { kg, speed }
 
 pub fn page(mission: Mission) -> Text {
   sections = [
@@ -51,7 +50,7 @@ fn supplied_by(mission: Mission, stage: Size) -> Int {
 
 fn verdict(mission: Mission) -> Text {
   if mission.position is :after(:reentry) { return homecoming(mission) }
-  shortfall = forecast.shortfall(mission) else return way_home(mission)
+  shortfall = forecast.least_shortfall(mission) else return way_home(mission)
   heading = if mission.is_stranded() {
     "The design fell short."
   } else {
@@ -59,7 +58,7 @@ fn verdict(mission: Mission) -> Text {
   }
 
   missing = speed(shortfall.to_get_home(mission.moon))
-  cause = explanation(shortfall, mission.moon)
+  cause = shortfall.explanation(mission.moon)
   "{heading}\n{cause}\nFrom there, the rest of the trip takes {missing}."
 }
 
@@ -69,18 +68,6 @@ fn way_home(mission: Mission) -> Text {
     "The ship can get home, but it turned back without landing on {mission.moon.title}."
   } else {
     "Nothing has fallen short. The ship has what it takes to finish the trip."
-  }
-}
-
-pub fn explanation(shortfall: Shortfall, moon: Moon) -> Text {
-  leg = shortfall.leg.title(moon)
-  rest = "the last {speed(shortfall.to_go)} of the {leg}"
-  match shortfall.cause {
-    :no_engine_at_all => "The ship has no engine."
-    :out_of_fuel => "The engines have no fuel for {rest}."
-    :fuel_without_engine(number) => "Stage {number} has fuel but no engine for {rest}."
-    :above_cabin(number) => "Stage {number} is above the cabin, so it can't fire for {rest}."
-    :too_heavy(number, thrust, weight) => "Stage {number} is too weak for the {leg}: {force(thrust)} against a weight of {force(weight)}."
   }
 }
 

@@ -2,44 +2,8 @@
 // stage dry before it drops it, unless it's too weak to land on the moon, and parks nothing.
 import ./mission { Mission }
 import ./route { Leg, Moon, Position }
+import ./shortfall { Cause, Shortfall }
 import ./stage { Stage }
-
-pub data Shortfall {
-  leg: Leg,
-  to_go: Int,  // What's left of that leg, in m/s.
-  cause: Cause,
-}
-
-pub type Cause =
-  | no_engine_at_all
-  | out_of_fuel
-  | fuel_without_engine(stage_number: Int)
-  | above_cabin(stage_number: Int)
-  | too_heavy(stage_number: Int, thrust: Int, weight: Int)
-
-// Whether what the designer is told is so of this ship.
-pub spec fn Cause.is_true_of(self, stages: [Stage]) -> Bool {
-  match self {
-    :no_engine_at_all => every stage in stages { not stage.has_engine() }
-    :out_of_fuel => every stage in stages { not stage.is_attached() or stage.fuel == 0 }
-    :fuel_without_engine(number) =>
-      is_lowest_with_fuel(stages, number) and not stages[number - 1].has_engine()
-    :above_cabin(number) => is_lowest_with_fuel(stages, number)
-      and stages[number - 1].has_engine()
-      and every index, stage in stages {
-        if stage.is_attached() and stage.has_cabin() { index + 1 < number }
-      }
-    :too_heavy(_, thrust, weight) => thrust <= weight
-  }
-}
-
-// Whether the stage with this number is the lowest that's attached and has fuel.
-spec fn is_lowest_with_fuel(stages: [Stage], number: Int) -> Bool {
-  1 <= number <= stages.size
-    and stages[number - 1].is_attached()
-    and stages[number - 1].fuel > 0
-    and every index in 0..number - 1 { not stages[index].is_attached() or stages[index].fuel == 0 }
-}
 
 // A plan lists the legs that the ship docks before. What's parked may be the ride home, or dead
 // weight, so there's a plan for each choice.
@@ -63,7 +27,7 @@ fn docking_plans(mission: Mission) -> List<List<Leg>> {
 }
 
 // Returns none if the ship is home, or can get there.
-pub fn shortfall(mission: Mission) -> Shortfall? {
+pub fn least_shortfall(mission: Mission) -> Shortfall? {
   claim terminates
   claim succeeds
 
@@ -103,21 +67,11 @@ pub fn should_dock(mission: Mission) -> Bool {
   place = mission.position.place() else return false
   if not mission.has_parked_at(place) { return false }
 
-  least_missing = shortfall(mission)?.to_get_home(mission.moon) else 0
+  least_missing = least_shortfall(mission)?.to_get_home(mission.moon) else 0
   docking_plans(mission).filter(plan => not plan.has(leg)).all(plan => {
     rehearse(mission, plan).shortfall is some(other)
       and other.to_get_home(mission.moon) > least_missing
   })
-}
-
-// The speed change that's missing from the whole trip.
-pub fn Shortfall.to_get_home(self, moon: Moon) -> Int {
-  @to_go + Leg.all[Int(@leg) + 1..].sum(leg => leg.cost(moon))
-}
-
-// Whether it's the leg that a ship at this position goes on with, and what's left of it.
-pub spec fn Shortfall.is_left_at(self, position: Position, moon: Moon) -> Bool {
-  position.next_leg(moon) is some((leg, to_go)) and @leg == leg and @to_go == to_go
 }
 
 // How many stages the forecast drops before its first burn. It's none if it makes no burn.
@@ -227,19 +181,11 @@ fn burn_or_drop(edit mission: Mission) -> Cause? {
     match refusal {
       :too_heavy(stage_number, thrust, weight) => return :too_heavy(stage_number, thrust, weight)
       :no_engine(_) | :no_fuel(_) => _ = mission.drop() catch :no_cabin {
-        return why_no_stage_fires(mission.stages)
+        return shortfall.why_no_stage_fires(mission.stages)
       }
       else => panic("the trip's next maneuver suits the place")
     }
   }
 
   none
-}
-
-// For a ship whose lowest stage can't fire, and holds its last cabin.
-fn why_no_stage_fires(stages: [Stage]) -> Cause {
-  if not stages.any(stage => stage.has_engine()) { return :no_engine_at_all }
-  index =
-    stages.find_where(stage => stage.is_attached() and stage.fuel > 0) else return :out_of_fuel
-  if stages[index].has_engine() { :above_cabin(index + 1) } else { :fuel_without_engine(index + 1) }
 }

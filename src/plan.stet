@@ -1,6 +1,5 @@
 // The workshop's plan for a trip: the best way to fly the design, and what would help if that
 // falls short.
-import ./debrief
 import ./design { Design }
 import ./directions
 import ./remedy
@@ -18,7 +17,7 @@ pub fn page(design: Design, moon: Moon) -> Text {
 
   stage_count = stage.split(design.parts).size
   if best.outcome is :short(_, shortfall) {
-    lines.push(debrief.explanation(shortfall, moon))
+    lines.push(shortfall.explanation(moon))
     if stage_count >= 2 and shortfall.leg is not :launch {
       lines.push("Other ways, such as parking in home orbit or not docking, weren't tried.")
     }

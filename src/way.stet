@@ -1,10 +1,11 @@
 // The ways to fly a design that a plan tries, and how each of them ends.
 import ./design { Design }
-import ./forecast { Shortfall }
+import ./forecast
 import ./mission { Burn, Mission, Side }
 import ./physics
 import ./protocol { Action }
 import ./route { Moon, ToGo }
+import ./shortfall { Shortfall }
 
 // Both figures are in m/s. `missing` is what the rest of the trip takes.
 pub type Outcome = home(to_spare: Size) | short(missing: ToGo, shortfall: Shortfall)
