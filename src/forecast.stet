@@ -5,13 +5,13 @@ import ./route { Leg, Moon, Position }
 import ./shortfall { Cause, Shortfall }
 import ./stage { Stage }
 
-// A plan lists the legs that the ship docks before. What's parked may be the ride home, or dead
-// weight, so there's a plan for each choice.
-const all_plans: List<List<Leg>> = choices_of_legs()
+// A choice of dockings lists the legs that the ship docks before. What's parked may be the ride
+// home, or dead weight, so each choice is tried.
+const all_docking_choices: List<List<Leg>> = choices_of_legs()
 
 claim every launch: Bool, outbound: Bool, descent: Bool, ascent: Bool, inbound: Bool, reentry: Bool {
-  any plan in all_plans {
-    Leg.all.map(leg => plan.has(leg)) == [launch, outbound, descent, ascent, inbound, reentry]
+  any dockings in all_docking_choices {
+    Leg.all.map(leg => dockings.has(leg)) == [launch, outbound, descent, ascent, inbound, reentry]
   }
 }
 
@@ -21,9 +21,9 @@ fn choices_of_legs() -> List<List<Leg>> {
   choices
 }
 
-// The plans that only dock where something is parked.
-fn docking_plans(mission: Mission) -> List<List<Leg>> {
-  all_plans.filter(plan => plan.all(leg => mission.has_parked_at(leg.from)))
+// The choices that only dock where something is parked.
+fn docking_choices(mission: Mission) -> List<List<Leg>> {
+  all_docking_choices.filter(dockings => dockings.all(leg => mission.has_parked_at(leg.from)))
 }
 
 // Returns none if the ship is home, or can get there.
@@ -33,30 +33,33 @@ pub fn least_shortfall(mission: Mission) -> Shortfall? {
 
   // It only promises a way home if a copy of the ship has flown it, by the mission's own rules.
   claim if succeeds and result is none {
-    any plan in docking_plans(mission) { rehearse(mission, plan).end is :after(:reentry) }
+    any dockings in docking_choices(mission) { rehearse(mission, dockings).end is :after(:reentry) }
   }
 
   // That way includes a landing on the moon, unless the ship has turned back.
   claim if succeeds and result is none and not mission.has_turned_back() {
-    any plan in docking_plans(mission) {
-      rehearse(mission, plan).end is :after(:reentry) and rehearse(mission, plan).has_landed
+    any dockings in docking_choices(mission) {
+      rehearse(mission, dockings).end is :after(:reentry) and rehearse(mission, dockings).has_landed
     }
   }
 
-  // It only names a shortfall if no plan gets home, and then it's where the best of them ends.
+  // It only names a shortfall if no choice gets home, and then it's where the best of them ends.
   claim if succeeds and result is some(best) {
-    any plan in docking_plans(mission) { rehearse(mission, plan).shortfall == best }
+    any dockings in docking_choices(mission) { rehearse(mission, dockings).shortfall == best }
   }
 
   claim if succeeds and result is some(best) {
-    every plan in docking_plans(mission) {
-      rehearse(mission, plan).shortfall is some(other)
+    every dockings in docking_choices(mission) {
+      rehearse(mission, dockings).shortfall is some(other)
         and best.to_get_home(mission.moon) <= other.to_get_home(mission.moon)
     }
   }
 
   var shortfalls = List<Shortfall>()
-  for plan in docking_plans(mission) { shortfalls.push(try rehearse(mission, plan).shortfall) }
+  for dockings in docking_choices(mission) {
+    shortfalls.push(try rehearse(mission, dockings).shortfall)
+  }
+
   shortfalls.min_by(shortfall => shortfall.to_get_home(mission.moon))
 }
 
@@ -68,8 +71,8 @@ pub fn should_dock(mission: Mission) -> Bool {
   if not mission.has_parked_at(place) { return false }
 
   least_missing = least_shortfall(mission)?.to_get_home(mission.moon) else 0
-  docking_plans(mission).filter(plan => not plan.has(leg)).all(plan => {
-    rehearse(mission, plan).shortfall is some(other)
+  docking_choices(mission).filter(dockings => not dockings.has(leg)).all(dockings => {
+    rehearse(mission, dockings).shortfall is some(other)
       and other.to_get_home(mission.moon) > least_missing
   })
 }
@@ -101,7 +104,7 @@ pub fn fly_home(edit mission: Mission) -> Shortfall? { fly_on(edit mission, [:in
 
 data Rehearsal { end: Position, stages: List<Stage>, has_landed: Bool, shortfall: Shortfall? }
 
-fn rehearse(mission: Mission, plan: [Leg]) -> Rehearsal {
+fn rehearse(mission: Mission, dockings: [Leg]) -> Rehearsal {
   claim succeeds and (result.shortfall is none) == (result.end is :after(:reentry))
 
   // A shortfall is just what the copy was left with where it stopped, and why.
@@ -112,12 +115,12 @@ fn rehearse(mission: Mission, plan: [Leg]) -> Rehearsal {
   claim if succeeds and result.shortfall is none { result.has_landed or mission.has_turned_back() }
 
   var stand_in = copy mission
-  shortfall = fly_on(edit stand_in, plan)
+  shortfall = fly_on(edit stand_in, dockings)
   has_landed = stand_in.burns.any(burn => burn.leg is :descent)
   Rehearsal { end: stand_in.position, stages: stand_in.stages, has_landed, shortfall }
 }
 
-fn fly_on(edit mission: Mission, plan: [Leg]) -> Shortfall? {
+fn fly_on(edit mission: Mission, dockings: [Leg]) -> Shortfall? {
   claim terminates
   claim succeeds and (result is none) == (mission.position is :after(:reentry))
   claim if succeeds and result is some(shortfall) {
@@ -139,7 +142,9 @@ fn fly_on(edit mission: Mission, plan: [Leg]) -> Shortfall? {
 
     spec at_start = left_to_spend(mission.stages)
     (leg, to_go) = try mission.position.next_leg(mission.moon)
-    if plan.has(leg) and mission.position.place() is some(place) and mission.has_parked_at(place) {
+    if dockings.has(leg)
+        and mission.position.place() is some(place)
+        and mission.has_parked_at(place) {
       mission.dock() catch _ { panic("something is parked where the ship is") }
     }
 
