@@ -1,6 +1,6 @@
 // The ways to fly a design that a plan tries, and how each of them ends.
+import ./autopilot
 import ./design { Design }
-import ./forecast
 import ./mission { Burn, Mission, Side }
 import ./physics
 import ./protocol { Action }
@@ -90,7 +90,7 @@ fn fly_out(design: Design, moon: Moon) -> Mission {
   claim if succeeds { result.moon == moon and not result.has_turned_back() }
 
   var mission = Mission(design, moon)
-  forecast.fly_to_moon_orbit(edit mission)
+  autopilot.fly_to_moon_orbit(edit mission)
   mission
 }
 
@@ -122,7 +122,8 @@ fn try_way(arrival: Mission, parking: Parking?) -> Way? {
   Way { parking, outcome: try finish(edit mission, parking) }
 }
 
-// Flies on from the moon's orbit. Returns none if that parking is refused.
+// Flies on from the moon's orbit, and docks before the transfer home if anything is parked there.
+// Returns none if that parking is refused.
 fn finish(edit mission: Mission, parking: Parking?) -> Outcome? {
   claim succeeds
 
@@ -143,7 +144,7 @@ fn finish(edit mission: Mission, parking: Parking?) -> Outcome? {
     mission.park(parked.side, parked.stage_number) catch _ { return none }
   }
 
-  match forecast.fly_home(edit mission) {
+  match autopilot.fly_on(edit mission, dockings: [:inbound]) {
     none => :home(speed_to_spare(mission))
     some(shortfall) => :short(shortfall.to_get_home(mission.moon), shortfall)
   }
