@@ -1,5 +1,6 @@
 // The debriefing: what each stage supplied, and where the design fell short.
 import unicode
+import ./advice
 import ./forecast
 import ./mission { Mission }
 import ./status
@@ -13,8 +14,8 @@ pub fn page(mission: Mission) -> Text {
     "{status.mass_budget(mission)}\n",
     verdict(mission),
   ]
-  advice: Text = if forecast.should_dock(mission) { "\n{status.dock_first}" } else { "" }
-  "{sections.join("\n")}{advice}"
+  docking = advice.to_dock(mission).map(sentence => "\n{sentence}") else ""
+  "{sections.join("\n")}{docking}"
 }
 
 fn burn_table(mission: Mission) -> Text {

@@ -64,26 +64,14 @@ pub fn least_shortfall(mission: Mission) -> Shortfall? {
   shortfalls.min_by(shortfall => shortfall.to_get_home(mission.moon))
 }
 
-// Whether docking here and now gets the ship farther than any way of going on without. All ways
+// Whether docking before this leg gets the ship farther than any way of going on without. All ways
 // that get home are equally far.
-pub fn should_dock(mission: Mission) -> Bool {
-  (leg, _) = mission.position.next_leg(mission.moon) else return false
-  place = mission.position.place() else return false
-  if not mission.has_parked_at(place) { return false }
-
+pub fn gains_by_docking_before(mission: Mission, leg: Leg) -> Bool {
   least_missing = least_shortfall(mission)?.to_get_home(mission.moon) else 0
   docking_choices(mission).filter(dockings => not dockings.has(leg)).all(dockings => {
     rehearse(mission, dockings).shortfall is some(other)
       and other.to_get_home(mission.moon) > least_missing
   })
-}
-
-// How many stages the forecast drops before its first burn. It's none if it makes no burn.
-pub fn drops_before_next_burn(mission: Mission) -> Size? {
-  var stand_in = copy mission
-  _ = autopilot.fly_on(edit stand_in, [])
-  next = try stand_in.burns.get(mission.burns.size)
-  mission.stages[..next.stage].count(stage => stage.is_attached())
 }
 
 data Rehearsal { end: Position, stages: List<Stage>, has_landed: Bool, shortfall: Shortfall? }

@@ -1,12 +1,10 @@
 // What the designer is told while she flies.
 import unicode
-import ./forecast
+import ./advice
 import ./mission { Burn, Mission }
 import ./route { Moon }
 import ./stage { Stage }
 import ./units { kg, speed }
-
-pub const dock_first = "Type 'dock' first."
 
 pub fn briefing(mission: Mission) -> Text {
   trip = speed(mission.moon.round_trip_cost())
@@ -64,17 +62,8 @@ fn situation(mission: Mission) -> Text {
   moon = mission.moon
   (leg, to_go) = mission.position.next_leg(moon) else return "The crew is home. Type 'debrief'."
   place = mission.position.place()
-    else return "The {leg.title(moon)} has {speed(to_go)} to go. {advice_when_underway(mission)}"
+    else return "The {leg.title(moon)} has {speed(to_go)} to go. {advice.to_carry_on(mission)}"
   next = "Next is '{leg.maneuver.name}', which takes {speed(to_go)}."
-  advice: Text = if forecast.should_dock(mission) { " {dock_first}" } else { "" }
-  "The ship is {place.phrase(moon)}. {next}{advice}"
-}
-
-fn advice_when_underway(mission: Mission) -> Text {
-  match forecast.drops_before_next_burn(mission) {
-    none => "Type 'debrief'."
-    some(0) => "Type 'burn'."
-    some(1) => "Type 'drop', then 'burn'."
-    some(drops) => "Type 'drop' {drops} times, then 'burn'."
-  }
+  docking = advice.to_dock(mission).map(sentence => " {sentence}") else ""
+  "The ship is {place.phrase(moon)}. {next}{docking}"
 }
