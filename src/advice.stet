@@ -5,6 +5,8 @@ import ./mission { Mission }
 
 // Returns none unless docking here and now gets the ship farther.
 pub fn to_dock(mission: Mission) -> Text? {
+  claim succeeds
+
   (leg, _) = try mission.position.next_leg(mission.moon)
   place = try mission.position.place()
   if mission.has_parked_at(place) and forecast.gains_by_docking_before(mission, leg) {
@@ -16,6 +18,8 @@ pub fn to_dock(mission: Mission) -> Text? {
 
 // For a ship in the middle of a maneuver.
 pub fn to_carry_on(mission: Mission) -> Text {
+  claim succeeds
+
   match drops_before_next_burn(mission) {
     none => "Type 'debrief'."
     some(0) => "Type 'burn'."

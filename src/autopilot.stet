@@ -23,6 +23,7 @@ pub fn fly_to_moon_orbit(edit mission: Mission) {
 // Flies a mission to its end, and returns none if it gets home. Before each leg in `dockings`, it
 // docks with anything that's parked where the ship is.
 pub fn fly_on(edit mission: Mission, dockings: [Leg]) -> Shortfall? {
+  decreases left_to_spend(mission.stages)
   claim terminates
   claim succeeds and (result is none) == (mission.position is :after(:reentry))
   claim if succeeds and result is some(shortfall) {
@@ -33,13 +34,32 @@ pub fn fly_on(edit mission: Mission, dockings: [Leg]) -> Shortfall? {
   // Flying on never turns a ship back.
   claim if mission.has_turned_back() { old mission.has_turned_back() }
 
-  var too_weak_to_land: Shortfall? = none
+  stop = try fly_until_stopped(edit mission, dockings)
+  if not stop.is_too_weak_to_land() or not mission.can_drop() { return stop }
+
+  // A stage that's too weak to land may be a tug that was never meant to. It's only to blame if the
+  // stages above it get the ship no farther.
+  _ = mission.drop() catch _ { panic("there's a cabin above it") }
+
+  // allow(deep-input): each call drops a stage, and a ship has 200 parts at most.
+  later = try fly_on(edit mission, dockings)
+  if later.leg == stop.leg and later.to_go == stop.to_go { stop } else { later }
+}
+
+// Flies on until the ship is home, or its lowest stage is too weak, or no stage is left to fire.
+fn fly_until_stopped(edit mission: Mission, dockings: [Leg]) -> Shortfall? {
+  claim terminates
+  claim succeeds and (result is none) == (mission.position is :after(:reentry))
+  claim if succeeds and result is some(shortfall) {
+    shortfall.is_left_at(mission.position, old mission.moon)
+      and shortfall.cause.is_true_of(mission.stages)
+  }
+
+  claim if mission.has_turned_back() { old mission.has_turned_back() }
+  claim left_to_spend(mission.stages) <= left_to_spend(old mission.stages)
+
   loop {
     invariant if mission.has_turned_back() { old mission.has_turned_back() }
-    invariant if too_weak_to_land is some(lower) {
-      lower.leg is :descent and lower.cause is :too_heavy(_, thrust, weight) and thrust <= weight
-    }
-
     decreases left_to_spend(mission.stages)
 
     spec at_start = left_to_spend(mission.stages)
@@ -51,17 +71,7 @@ pub fn fly_on(edit mission: Mission, dockings: [Leg]) -> Shortfall? {
     }
 
     prove left_to_spend(mission.stages) == at_start
-    cause = burn_or_drop(edit mission) else continue
-    var shortfall = Shortfall { leg, to_go, cause }
-    if leg is not :descent { return shortfall }
-
-    // A weak stage may be a tug that was never meant to land. It's only to blame if the stages
-    // above it get the ship no farther.
-    if too_weak_to_land is some(lower) and lower.to_go == to_go { shortfall = lower }
-    if cause is not :too_heavy(_, _, _) or not mission.can_drop() { return shortfall }
-    too_weak_to_land = shortfall
-    _ = mission.drop() catch _ { panic("there's a cabin above it") }
-    prove left_to_spend(mission.stages) < at_start
+    if burn_or_drop(edit mission) is some(cause) { return Shortfall { leg, to_go, cause } }
   }
 }
 

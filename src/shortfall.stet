@@ -14,6 +14,10 @@ pub fn Shortfall.to_get_home(self, moon: Moon) -> Int {
   @to_go + Leg.all[Int(@leg) + 1..].sum(leg => leg.cost(moon))
 }
 
+pub fn Shortfall.is_too_weak_to_land(self) -> Bool {
+  @leg is :descent and @cause is :too_heavy(_, _, _)
+}
+
 // Whether it's the leg that a ship at this position goes on with, and what's left of it.
 pub spec fn Shortfall.is_left_at(self, position: Position, moon: Moon) -> Bool {
   position.next_leg(moon) is some((leg, to_go)) and @leg == leg and @to_go == to_go
