@@ -11,6 +11,30 @@ pub fn Design.new() -> Design { Design {} }
 
 pub fn Design.mass(self) -> Int { @parts.sum(part => part.mass()) }
 
+// One of the workshop's edits, whether the designer typed it or a plan is trying it.
+pub type Change = add(List<Part>) | insert(slot: Int, parts: List<Part>) | remove(slot: Int) | clear
+
+// What's typed for it.
+pub fn Change.line(self) -> Text {
+  match self {
+    :add(parts) => "add {names(parts)}"
+    :insert(slot, parts) => "insert {slot} {names(parts)}"
+    :remove(slot) => "remove {slot}"
+    :clear => "clear"
+  }
+}
+
+fn names(parts: [Part]) -> Text { parts.map(part => part.name).join(" ") }
+
+pub fn Design.apply(edit self, change: Change) {
+  match change {
+    :add(parts) => @add_on_top(parts)
+    :insert(slot, parts) => @insert(slot, parts)
+    :remove(slot) => @remove(slot)
+    :clear => self = Design()
+  }
+}
+
 // Puts the first new part in `slot` and the others above it, and moves the rest of the ship up.
 pub fn Design.insert(edit self, slot: Int, parts: [Part]) {
   claim succeeds == (1 <= slot <= old @parts.size + 1 and old @parts.size + parts.size <= max_parts)
@@ -42,5 +66,5 @@ pub fn Design.remove(edit self, slot: Int) {
 // Returns the command that builds this ship in an empty workshop, or none if it has no parts.
 pub fn Design.recipe(self) -> Text? {
   if @parts.is_empty() { return none }
-  "add {@parts.map(part => part.name).join(" ")}"
+  Change.add(@parts).line()
 }

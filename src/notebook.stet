@@ -1,10 +1,10 @@
 // One designer's notebook, which carries out her commands. Nothing here waits.
 import ./blueprint
 import ./debrief
-import ./design { Design }
+import ./design { Change, Design }
 import ./mission { Mission }
 import ./plan
-import ./protocol { Action, Change, Command, ListedStep, Step }
+import ./protocol { Action, Command, ListedStep, Step }
 import ./reference
 import ./refusal { Refusal }
 import ./route { Moon }
@@ -89,13 +89,7 @@ fn after_step(notebook: Notebook, step: Step) -> Notebook? {
 
 fn Notebook.change_design(edit self, change: Change) -> Text {
   if @mission is not none { fail Refusal.in_mission }
-  match change {
-    :add(parts) => @design.add_on_top(parts)
-    :insert(slot, parts) => @design.insert(slot, parts)
-    :remove(slot) => @design.remove(slot)
-    :clear => @design = Design()
-  }
-
+  @design.apply(change)
   blueprint.summary(@design)
 }
 

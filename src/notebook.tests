@@ -61,6 +61,16 @@ test "a ship's recipe builds the same ship" (design: Design) {
   expect notebook_after([recipe]).design == design
 }
 
+test "a change's line is read back as that change" {
+  change = each(
+    Change.add([:heron, :pod]),
+    Change.insert(2, [:drum, :wren]),
+    Change.remove(3),
+    Change.clear,
+  )
+  expect protocol.parse(change.line()) == :change(change)
+}
+
 test "the design can't change during a mission, and can again after it" {
   var notebook = notebook_after(["add heron barrel pod"])
   expect say(edit notebook, "mission luma")

@@ -1,5 +1,6 @@
 // Parses a line into a command.
 import ./catalog { Part }
+import ./design { Change }
 import ./mission { Side }
 import ./refusal { Refusal }
 import ./route { Maneuver, Moon }
@@ -40,9 +41,6 @@ pub type Command =
   | moons
   | help
   | quit
-
-// A change to the design.
-pub type Change = add(List<Part>) | insert(slot: Int, parts: List<Part>) | remove(slot: Int) | clear
 
 // One step of a mission, from going to the pad onward.
 pub type Step = start_mission(Moon) | act(Action)
