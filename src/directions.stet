@@ -10,14 +10,16 @@ import ./way { Parking }
 pub fn to_fly(design: Design, moon: Moon, parking: Parking?) -> List<Action> {
   var mission = Mission(design, moon), actions = List<Action>()
   for burn in way.burns(design, moon, parking) {
-    actions += repeat(edit mission, burn, parking) catch _ { panic("the way has been flown") }
+    actions += actions_for_burn(edit mission, burn, parking) catch _ {
+      panic("the way has been flown")
+    }
   }
 
   actions
 }
 
-// Makes the way's next burn, and returns what that took.
-fn repeat(edit mission: Mission, burn: Burn, parking: Parking?) -> List<Action> {
+// Returns the actions that lead up to the way's next burn and make it, and takes them on `mission`.
+fn actions_for_burn(edit mission: Mission, burn: Burn, parking: Parking?) -> List<Action> {
   var actions = List<Action>()
   if parking is some(parked) and mission.position is :after(:outbound) {
     mission.park(parked.side, parked.stage_number)

@@ -211,7 +211,8 @@ pub fn Mission.fly(edit self, maneuver: Maneuver) -> Burn {
   prove stage.thrust() > physics.weight(stage.mass(), @position.gravity_to_move_on(@moon))
   prove not @is_stranded()
 
-  physics.Outcome { fuel_used, speed_change } = physics.burn(exhaust_speed, mass, stage.fuel, to_go)
+  physics.BurnResult { fuel_used, speed_change } =
+    physics.burn(exhaust_speed, mass, stage.fuel, to_go)
   burn = Burn { leg, stage: index, fuel_used, speed_change }
   @stages[index].draw_fuel(fuel_used)
   @burns.push(burn)

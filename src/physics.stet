@@ -19,11 +19,11 @@ pub fn speed_change(exhaust_speed: ExhaustSpeed, mass: Int, fuel: Int) -> Size {
   speed.floor().to_int(0) else panic("the logarithm of a ratio of Ints is small")
 }
 
-pub data Outcome { fuel_used: Int, speed_change: Int }
+pub data BurnResult { fuel_used: Int, speed_change: Int }
 
 // Burns the least fuel that gives the speed change that's wanted, or all of it if that isn't
 // enough.
-pub fn burn(exhaust_speed: ExhaustSpeed, mass: Int, fuel: Int, wanted: Int) -> Outcome {
+pub fn burn(exhaust_speed: ExhaustSpeed, mass: Int, fuel: Int, wanted: Int) -> BurnResult {
   require 0 < fuel < mass and wanted > 0
   claim 0 < result.fuel_used <= fuel
   claim result.speed_change == min(wanted, speed_change(exhaust_speed, mass, result.fuel_used))
@@ -35,7 +35,9 @@ pub fn burn(exhaust_speed: ExhaustSpeed, mass: Int, fuel: Int, wanted: Int) -> O
     or speed_change(exhaust_speed, mass, result.fuel_used - 1) < wanted
 
   available = speed_change(exhaust_speed, mass, fuel)
-  if available < wanted { return Outcome { fuel_used: fuel, speed_change: available } }
+  if available < wanted {
+    return BurnResult { fuel_used: fuel, speed_change: available }
+  }
 
   // Solving the equation for the fuel would round differently, and could ask for a kilogram more
   // than a tank that's just big enough holds. A search can't disagree with `speed_change`.
@@ -55,7 +57,7 @@ pub fn burn(exhaust_speed: ExhaustSpeed, mass: Int, fuel: Int, wanted: Int) -> O
     }
   }
 
-  Outcome { fuel_used: enough, speed_change: wanted }
+  BurnResult { fuel_used: enough, speed_change: wanted }
 }
 
 // The weight of `mass` in newtons, rounded down. Gravity is in centimeters per second squared.

@@ -18,12 +18,12 @@ expect weight(1_000, 981) == 9_810
 test "a burn stops when it has given enough, or when the tank is dry" {
   // 10,000 (1 - exp(-1,000 / 3,000)) is 2,834.7.
   expect burn(exactly(3_000), 10_000, 5_000, 1_000)
-    == Outcome { fuel_used: 2_835, speed_change: 1_000 }
+    == BurnResult { fuel_used: 2_835, speed_change: 1_000 }
   expect burn(exactly(3_000), 10_000, 2_835, 1_000)
-    == Outcome { fuel_used: 2_835, speed_change: 1_000 }
+    == BurnResult { fuel_used: 2_835, speed_change: 1_000 }
   expect burn(exactly(3_000), 10_000, 2_834, 1_000)
-    == Outcome { fuel_used: 2_834, speed_change: 999 }
-  expect burn(exactly(8_000), 1_000, 500, 1) == Outcome { fuel_used: 1, speed_change: 1 }
+    == BurnResult { fuel_used: 2_834, speed_change: 999 }
+  expect burn(exactly(8_000), 1_000, 500, 1) == BurnResult { fuel_used: 1, speed_change: 1 }
 }
 
 type EngineSpeed = Int where 2_900 <= it <= 8_000
@@ -39,7 +39,7 @@ test "a burn agrees with the rocket equation, solved for the fuel" (
   mass = dry_mass + fuel
   with_margin = F64(wanted) + 1e-9
   needed = F64(mass) * (1.0 - (-with_margin / F64(exhaust_speed)).exp())
-  outcome = burn(exactly(exhaust_speed), mass, fuel, wanted)
-  expect F64(outcome.fuel_used) == min(needed.ceil(), F64(fuel))
-  expect (outcome.speed_change == wanted) == (needed <= F64(fuel))
+  burned = burn(exactly(exhaust_speed), mass, fuel, wanted)
+  expect F64(burned.fuel_used) == min(needed.ceil(), F64(fuel))
+  expect (burned.speed_change == wanted) == (needed <= F64(fuel))
 }
