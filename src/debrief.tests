@@ -1,10 +1,17 @@
+import ./ships { five_roc_booster, moth_ship, pip_ship }
 import ./transcript { notebook_after, say }
 
-const pip_ship = "add condor silo silo separator heron barrel barrel separator wren drum pod"
-
 test "the debriefing shows each burn, and what each stage supplied" {
-  var notebook =
-    notebook_after([pip_ship, "mission pip", "burn", "drop", "burn", "burn", "drop", "burn"])
+  var notebook = notebook_after([
+    "add {pip_ship}",
+    "mission pip",
+    "burn",
+    "drop",
+    "burn",
+    "burn",
+    "drop",
+    "burn",
+  ])
   expect say(edit notebook, "debrief").starts_with("""
     Debriefing of the mission to Pip
 
@@ -51,13 +58,13 @@ test "the debriefing says where the fuel will run out, and then that it did" {
     "The engines have no fuel for the last 325 m/s of the liftoff from Pip.",
     "From there, the rest of the trip takes 825 m/s.",
   ]
-  ahead = verdict_after([pip_ship, "mission pip"])
+  ahead = verdict_after(["add {pip_ship}", "mission pip"])
   expect ahead[0]
     == "The design will fall short, if you fly on stage by stage and park nothing more."
   expect ahead[1..] == where_it_ends
 
   flown = verdict_after([
-    pip_ship,
+    "add {pip_ship}",
     "mission pip",
     "liftoff",
     "drop",
@@ -110,7 +117,7 @@ test "a ship that gets home is told how far it went" {
     == ["It worked! The ship landed on Luma and came home."]
   expect verdict_from_luma_orbit(["transfer", "drop", "burn", "land"])
     == ["The ship circled Luma and came home, but didn't land there."]
-  expect verdict_after([pip_ship, "mission pip", "liftoff", "drop", "burn", "land"])
+  expect verdict_after(["add {pip_ship}", "mission pip", "liftoff", "drop", "burn", "land"])
     == ["The ship came home without reaching Pip."]
 }
 
@@ -143,7 +150,7 @@ test "the forecast leaves dead weight parked" {
 // Leaves one stage in home orbit and another around Pip, and lands with a third.
 fn verdict_on_pip(lander: Str, at_moon: Str, at_home: Str) -> List<Text> {
   verdict_after([
-    "add{" roc".repeat(5)}{" tower".repeat(9)} separator{" heron".repeat(4)} tower tower separator",
+    "add {five_roc_booster}",
     "add heron silo separator {lander} separator {at_moon} separator {at_home}",
     "mission pip",
     "liftoff",
@@ -195,7 +202,7 @@ test "the forecast counts on stages that are parked on the way out" {
 test "a design isn't said to have fallen short while its lander can still make the trip" {
   // The lander is under its mother ship, and neither can land with the other's weight.
   to_luma: List<Text> = [
-    "add{" roc".repeat(5)}{" tower".repeat(9)} separator{" heron".repeat(4)} tower tower separator",
+    "add {five_roc_booster}",
     "add heron silo separator wren drum flask flask pod separator wren drum drum habitat",
     "mission luma",
     "liftoff",
@@ -240,7 +247,7 @@ test "a tug isn't blamed for a landing that its lander gets farther with" {
 test "a burn that gives less than 1 m/s doesn't get the ship any farther" {
   // The lander comes back from Luma with 1 kg of fuel, and the tug takes it there a second time.
   lines: List<Text> = [
-    "add{" roc".repeat(5)}{" tower".repeat(9)} separator{" heron".repeat(4)} tower tower separator",
+    "add {five_roc_booster}",
     "add moth silo separator finch drum drum drum pod pod pod",
     "mission luma",
   ]
@@ -263,15 +270,8 @@ const can_finish: List<Text> = [
   "Nothing has fallen short. The ship has what it takes to finish the trip.",
 ]
 
-// It can land on Pip and get home, but not on Luma.
 fn verdict_of_moth_ship(moon: Str, from_moon_orbit: [Str]) -> List<Text> {
-  launch = [
-    "add condor silo separator moth barrel pod",
-    "mission {moon}",
-    "liftoff",
-    "drop",
-    "burn",
-  ]
+  launch = ["add {moth_ship}", "mission {moon}", "liftoff", "drop", "burn"]
   verdict_after(launch.map(line => line[..]) + ["transfer"] + from_moon_orbit)
 }
 
@@ -288,7 +288,7 @@ test "a ship that has landed hasn't turned back" {
 
 fn verdict_from_home_orbit(top: Str, lines: [Str]) -> List<Text> {
   launch: List<Text> = [
-    "add{" roc".repeat(5)}{" tower".repeat(9)} separator{" heron".repeat(4)} tower tower separator",
+    "add {five_roc_booster}",
     "add {top}",
     "mission pip",
     "liftoff",

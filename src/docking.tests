@@ -1,14 +1,13 @@
 // When the replies say to dock.
+import ./ships { one_roc_booster, top_heavy_ship, tug_ship }
 import ./transcript { notebook_after, say }
-
-const add_tug_ship = "add roc tower tower separator heron heron silo silo separator moth barrel barrel separator finch barrel capsule"
 
 const to_orbit = "liftoff, drop, burn, drop, burn, transfer"
 
 const dock_first = "Type 'dock' first."
 
 test "a lander that needs its mother ship is told to dock, on getting back to it" {
-  var notebook = notebook_after([add_tug_ship, "mission luma, {to_orbit}, park below 4"])
+  var notebook = notebook_after(["add {tug_ship}", "mission luma, {to_orbit}, park below 4"])
   for line in ["show", "debrief", "land"] {
     expect not say(edit notebook, line).contains(dock_first)
   }
@@ -31,14 +30,14 @@ test "a lander that needs its mother ship is told to dock, on getting back to it
 }
 
 test "a lander that gets home either way isn't told to dock" {
-  var notebook = notebook_after([add_tug_ship])
+  var notebook = notebook_after(["add {tug_ship}"])
   expect say(edit notebook, "mission pip, {to_orbit}, park below 4, land, liftoff").lines().last()
     == "The ship is in orbit around Pip. Next is 'transfer', which takes 400 m/s."
 }
 
 test "a ship is told to dock if that helps, even if it isn't enough" {
   var notebook = notebook_after([
-    "add roc tower tower separator heron heron silo silo separator finch barrel flask separator drum flask wren separator pod",
+    "add {one_roc_booster} finch barrel flask separator drum flask wren separator pod",
     "mission luma, liftoff, drop, burn, transfer, drop, burn, park below 4, land, liftoff",
   ])
   expect say(edit notebook, "debrief").lines().last_items(4) == [
@@ -50,9 +49,7 @@ test "a ship is told to dock if that helps, even if it isn't enough" {
 }
 
 test "a ship that would do worse by docking isn't told to" {
-  var notebook = notebook_after([
-    "add condor silo silo silo separator barrel moth barrel barrel separator wren drum pod separator flask capsule",
-  ])
+  var notebook = notebook_after(["add {top_heavy_ship}"])
   flight = "mission luma, liftoff, drop, burn, transfer, park above 3, land, drop, burn, liftoff"
   expect say(edit notebook, flight).lines().last()
     == "The ship is in orbit around Luma. Next is 'transfer', which takes 850 m/s."
@@ -60,11 +57,10 @@ test "a ship that would do worse by docking isn't told to" {
 
 // ## What random missions seldom reach
 
-const add_engineless_crew =
-  "add roc tower tower separator heron heron silo silo separator heron barrel separator pod"
+const engineless_crew = "{one_roc_booster} heron barrel separator pod"
 
 test "a crew that has parked all of its engines is told to dock, before each leg of the trip" {
-  var notebook = notebook_after([add_engineless_crew, "mission pip"])
+  var notebook = notebook_after(["add {engineless_crew}", "mission pip"])
   for leg in [
     "liftoff, drop, burn",
     "transfer, drop, burn",
@@ -84,7 +80,7 @@ test "a crew that has parked all of its engines is told to dock, before each leg
 
 test "a ship that has turned back is told to dock too" {
   var notebook = notebook_after([
-    add_engineless_crew,
+    "add {engineless_crew}",
     "mission pip, liftoff, drop, burn, transfer, drop, burn, transfer, park below 4",
   ])
   expect say(edit notebook, "debrief").lines().last_items(2)

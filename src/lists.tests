@@ -2,11 +2,8 @@
 import ./notebook { Notebook }
 import ./promises
 import ./route { Moon }
+import ./ships { pip_ship, tug_ship }
 import ./transcript { notebook_after, say }
-
-const add_pip_ship = "add condor silo silo separator heron barrel barrel separator wren drum pod"
-
-const add_tug_ship = "add roc tower tower separator heron heron silo silo separator moth barrel barrel separator finch barrel capsule"
 
 const not_a_step = "commas can only join a mission's steps, as in 'drop, burn'."
 
@@ -19,7 +16,7 @@ fn expect_refused(notebook: Notebook, line: Str, explanation: Str, position: Str
 }
 
 test "a plan's commands can be pasted as one line" {
-  var notebook = notebook_after([add_pip_ship])
+  var notebook = notebook_after(["add {pip_ship}"])
   commands = "mission pip, liftoff, drop, burn, transfer, drop, burn, land, liftoff"
   expect say(edit notebook, commands).lines() == [
     "mission pip: Mission to Pip. The round trip takes 14,200 m/s.",
@@ -38,7 +35,7 @@ test "a plan's commands can be pasted as one line" {
 }
 
 test "a list can begin in the middle of a maneuver" {
-  var notebook = notebook_after([add_pip_ship, "mission pip", "liftoff"])
+  var notebook = notebook_after(["add {pip_ship}", "mission pip", "liftoff"])
   expect say(edit notebook, "DROP ,  Burn").lines() == [
     "drop: Dropped stage 1. The ship is now 31,860 kg, with stage 2 lowest.",
     "burn: Stage 2 burned 23,416 kg for 5,577 m/s, and has 584 kg left.",
@@ -51,7 +48,7 @@ test "a list can begin in the middle of a maneuver" {
 }
 
 test "a lander is flown in three lists" {
-  var notebook = notebook_after([add_tug_ship])
+  var notebook = notebook_after(["add {tug_ship}"])
   outbound = say(edit notebook, "mission luma, liftoff, drop, burn, drop, burn, transfer")
   expect outbound.lines().size == 8
   expect outbound.lines().last()
@@ -72,7 +69,7 @@ test "a lander is flown in three lists" {
 }
 
 test "a step is repeated as it was typed, but for its capitals and spaces" {
-  var notebook = notebook_after([add_pip_ship, "mission pip"])
+  var notebook = notebook_after(["add {pip_ship}", "mission pip"])
   expect say(edit notebook, " Park\tbelow 02 ,\tdock ").lines() == [
     "park below 02: Parked the stages below stage 2. The ship is now 31,860 kg, with stage 2 lowest.",
     "dock: Docked. The ship is now 155,460 kg, with stage 1 lowest.",
@@ -92,7 +89,7 @@ test "a step that can't be made gets its usual refusal, and its number" {
 }
 
 test "a list that's refused partway makes none of its steps" {
-  var notebook = notebook_after([add_pip_ship])
+  var notebook = notebook_after(["add {pip_ship}"])
   unfinished = "the liftoff from home isn't finished. Try 'show'."
   expect_refused(notebook, "mission pip, liftoff, transfer, drop", unfinished, "3 of 4")
 
@@ -105,7 +102,7 @@ test "a list that's refused partway makes none of its steps" {
 
 test "a refused list says that none of its steps was made" {
   var notebook =
-    notebook_after([add_tug_ship, "mission pip, liftoff, drop, burn, drop, burn, transfer"])
+    notebook_after(["add {tug_ship}", "mission pip, liftoff, drop, burn, drop, burn, transfer"])
   expect say(edit notebook, "park below 4, liftoff").lines() == [
     "Refused: 'liftoff' makes no sense while the ship is in orbit around Pip.",
     "That was step 2 of 2, so none of the steps was made.",
@@ -133,7 +130,7 @@ test "a piece that isn't a step is refused before any step is tried" {
     ("drop, park above 99999999999999999999", "2 of 2"),
   ] {
     expect_refused(Notebook(), line, not_a_step, position)
-    expect_refused(notebook_after([add_pip_ship, "mission pip"]), line, not_a_step, position)
+    expect_refused(notebook_after(["add {pip_ship}", "mission pip"]), line, not_a_step, position)
   }
 }
 
@@ -149,7 +146,8 @@ test "any three steps do as a list what they do one to a line, from the workshop
   steps: List<Text> = ["liftoff", "transfer", "burn", "drop", "park below 2", "dock"]
   list = [steps[each(0..steps.size)], steps[each(0..steps.size)], steps[each(0..steps.size)]]
   start: Text = "mission {each(Moon.all).name}"
-  var in_workshop = notebook_after([add_pip_ship]), on_pad = notebook_after([add_pip_ship, start])
+  var in_workshop = notebook_after(["add {pip_ship}"])
+  var on_pad = notebook_after(["add {pip_ship}", start])
   expect promises.type_as_list(edit in_workshop, [start] + list)
     == promises.type_as_list(edit on_pad, list)
 }

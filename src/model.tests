@@ -6,6 +6,7 @@ import ./catalog { Part }
 import ./notebook { Notebook }
 import ./promises
 import ./route { Moon }
+import ./ships { five_roc_booster, parts_of }
 import ./transcript { notebook_after, say }
 
 type Piece { part: Part, stage: Int, fuel: Int, spot: Text = "ship" }
@@ -628,9 +629,7 @@ test "the forecast agrees with the model, whatever is waiting in each orbit" {
     [:wren, :flask, :habitat],
     [:habitat, :habitat],
   ]
-  var parts = List.filled(5, Part.roc) + List.filled(9, Part.tower) + [:separator]
-  parts.extend([:heron, :heron, :heron, :heron, :tower, :tower, :separator])
-  parts.extend([:moth, :barrel, :barrel, :barrel])
+  var parts = parts_of("{five_roc_booster} moth barrel barrel barrel")
   for _ in 0..3 {
     parts += [Part.separator] + small_stages[each(0..small_stages.size)]
   }
@@ -654,9 +653,7 @@ test "the forecast is what flying on leaves, whatever is stacked on a tug" {
     [:finch],
     [:flask],
   ]
-  var parts = List.filled(5, Part.roc) + List.filled(9, Part.tower) + [:separator]
-  parts.extend([:heron, :heron, :heron, :heron, :tower, :tower, :separator])
-  parts.extend([:moth, :barrel, :barrel])
+  var parts = parts_of("{five_roc_booster} moth barrel barrel")
   for _ in 0..3 {
     parts += [Part.separator] + upper_stages[each(0..upper_stages.size)]
   }

@@ -1,3 +1,4 @@
+import ./ships { moth_ship }
 import ./transcript { notebook_after, say }
 
 test "parts are stacked from the ground up, and drawn from the top down" {
@@ -195,10 +196,7 @@ test "a refusal says what there is nothing of, to dock with, to park or to fire"
 }
 
 test "one mission ends, and the next has full tanks" {
-  var notebook = notebook_after([
-    "add condor silo separator moth barrel pod",
-    "mission pip, liftoff, drop, burn, land",
-  ])
+  var notebook = notebook_after(["add {moth_ship}", "mission pip, liftoff, drop, burn, land"])
   for line in ["burn", "dock", "park above 2"] {
     expect say(edit notebook, line) == "Refused: the crew is home, so this mission is over."
   }

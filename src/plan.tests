@@ -1,8 +1,5 @@
+import ./ships { one_roc_booster, pip_ship, top_heavy_ship, tug_ship }
 import ./transcript { notebook_after, say }
-
-const pip_ship = "condor silo silo separator heron barrel barrel separator wren drum pod"
-
-const tug_ship = "roc tower tower separator heron heron silo silo separator moth barrel barrel separator finch barrel capsule"
 
 const mother_ship = "roc tower separator heron silo separator moth barrel separator wren drum pod separator wren flask capsule"
 
@@ -107,9 +104,8 @@ test "a mother ship on top waits in orbit, and the cause is that way's" {
 }
 
 test "a ship that's called short, but gets home by not docking, is warned of other ways" {
-  ship = "condor silo silo silo separator barrel moth barrel barrel separator wren drum pod separator flask capsule"
   to_orbit = "mission luma, liftoff, drop, burn, transfer, park above 3, land, drop, burn, liftoff"
-  expect plan_for(ship, "luma") == [
+  expect plan_for(top_heavy_ship, "luma") == [
     "Parking nothing: 2,534 m/s short.",
     "With 'park above 3' at Luma: 637 m/s short.",
     "Stage 4 has fuel but no engine for the last 537 m/s of the transfer home.",
@@ -118,7 +114,7 @@ test "a ship that's called short, but gets home by not docking, is warned of oth
     "After 'insert 15 moth': 157 m/s short.",
   ]
 
-  var notebook = notebook_after(["add {ship}", "{to_orbit}, transfer, land"])
+  var notebook = notebook_after(["add {top_heavy_ship}", "{to_orbit}, transfer, land"])
   expect say(edit notebook, "debrief")
     .ends_with("It worked! The ship landed on Luma and came home.")
 }
@@ -171,11 +167,9 @@ test "help lists the command" {
 
 // ## What random ships seldom reach
 
-const boosters = "roc tower tower separator heron heron silo silo separator"
-
 test "ties go to parking nothing, then the lowest stage number, then above" {
   // 'park below 3' has as much to spare.
-  plan = plan_for("{boosters} moth flask pod", "pip")
+  plan = plan_for("{one_roc_booster} moth flask pod", "pip")
   expect plan[0] == "Parking nothing: home with 325 m/s to spare."
   expect plan[1].starts_with("To fly it: ")
 
@@ -185,13 +179,13 @@ test "ties go to parking nothing, then the lowest stage number, then above" {
   expect plan_for(ship, "pip")[1] == "With 'park below 3' at Pip: home with 1,574 m/s to spare."
 
   // So has 'park below 3'.
-  expect plan_for("{boosters} finch flask pod separator wren", "pip")[1]
+  expect plan_for("{one_roc_booster} finch flask pod separator wren", "pip")[1]
     == "With 'park above 3' at Pip: home with 121 m/s to spare."
 }
 
 test "getting home with nothing to spare beats falling short by a hair" {
   // 'park below 4' is 2 m/s short.
-  plan = plan_for("{boosters} separator flask pod separator wren flask pod", "pip")
+  plan = plan_for("{one_roc_booster} separator flask pod separator wren flask pod", "pip")
   expect plan[..2]
     == ["Parking nothing: 11 m/s short.", "With 'park below 3' at Pip: home with 0 m/s to spare."]
   expect plan.size == 3
@@ -200,13 +194,14 @@ test "getting home with nothing to spare beats falling short by a hair" {
 test "a stage above the highest cabin has nothing to spare" {
   // These weigh the same, but only the first could fire.
   top = each("wren flask", "wren wren wren wren wren wren wren wren wren wren wren")
-  expect plan_for("{boosters} moth drum pod separator {top}", "pip")[0]
+  expect plan_for("{one_roc_booster} moth drum pod separator {top}", "pip")[0]
     == "Parking nothing: home with 2,715 m/s to spare."
 }
 
 test "a lander that's dry just as it gets back docks before it's dropped" {
-  expect plan_for("{boosters} finch flask finch pod separator wren flask pod", "pip")[1..] == [
-    "With 'park above 3' at Pip: home with 815 m/s to spare.",
-    "To fly it: mission pip, liftoff, drop, burn, transfer, drop, burn, park above 3, land, liftoff, dock, drop, transfer, land",
-  ]
+  expect plan_for("{one_roc_booster} finch flask finch pod separator wren flask pod", "pip")[1..]
+    == [
+      "With 'park above 3' at Pip: home with 815 m/s to spare.",
+      "To fly it: mission pip, liftoff, drop, burn, transfer, drop, burn, park above 3, land, liftoff, dock, drop, transfer, land",
+    ]
 }
