@@ -1,5 +1,6 @@
 // The cause that a debriefing or a plan gives for a shortfall.
 import ./transcript { notebook_after, say }
+import ./verdicts { verdict_after, verdict_of }
 
 // For a ship that doesn't reach home orbit. Its plan has to give the cause, and so does the
 // debriefing on the pad.
@@ -8,7 +9,7 @@ fn expect_cause(ship: Str, cause: Str) {
   plan = say(edit notebook, "plan pip")
   expect plan.lines()[1] == cause and not plan.contains("Other ways")
   _ = say(edit notebook, "mission pip")
-  expect say(edit notebook, "debrief").lines().last_items(2)[0] == cause
+  expect verdict_of(edit notebook).lines()[1] == cause
 }
 
 test "a ship with no engine is told so" {
@@ -44,8 +45,9 @@ test "of several stages that have fuel, the lowest is named" {
 }
 
 test "an engine that's dropped or parked is still the design's, but its fuel isn't the ship's" {
-  var notebook = notebook_after(["add wren drum separator pod", "mission pip"])
-  _ = say(edit notebook, each("drop", "park below 2"))
-  expect say(edit notebook, "debrief").lines().last_items(2)[0]
-    == "The engines have no fuel for the last 9,400 m/s of the liftoff from home."
+  expect verdict_after([
+    "add wren drum separator pod",
+    "mission pip",
+    each("drop", "park below 2"),
+  ])[1] == "The engines have no fuel for the last 9,400 m/s of the liftoff from home."
 }

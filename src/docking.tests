@@ -1,10 +1,9 @@
 // When the replies say to dock.
 import ./ships { one_roc_booster, top_heavy_ship, tug_ship }
 import ./transcript { notebook_after, say }
+import ./verdicts { can_finish, dock_first, verdict_of, will_fall_short }
 
 const to_orbit = "liftoff, drop, burn, drop, burn, transfer"
-
-const dock_first = "Type 'dock' first."
 
 test "a lander that needs its mother ship is told to dock, on getting back to it" {
   var notebook = notebook_after(["add {tug_ship}", "mission luma, {to_orbit}, park below 4"])
@@ -17,8 +16,7 @@ test "a lander that needs its mother ship is told to dock, on getting back to it
   expect say(edit notebook, "liftoff")
     == "Stage 4 burned 4,183 kg for 1,850 m/s, and has 93 kg left.\n{situation}"
   expect say(edit notebook, "show").lines().last() == situation
-  expect say(edit notebook, "debrief").lines().last_items(2)
-    == ["Nothing has fallen short. The ship has what it takes to finish the trip.", dock_first]
+  expect verdict_of(edit notebook).lines() == [can_finish, dock_first]
 
   for line in ["dock", "show", "debrief"] {
     expect not say(edit notebook, line).contains(dock_first)
@@ -40,8 +38,8 @@ test "a ship is told to dock if that helps, even if it isn't enough" {
     "add {one_roc_booster} finch barrel flask separator drum flask wren separator pod",
     "mission luma, liftoff, drop, burn, transfer, drop, burn, park below 4, land, liftoff",
   ])
-  expect say(edit notebook, "debrief").lines().last_items(4) == [
-    "The design will fall short, if you fly on stage by stage and park nothing more.",
+  expect verdict_of(edit notebook).lines() == [
+    will_fall_short,
     "The engines have no fuel for the last 28 m/s of the landing at home.",
     "From there, the rest of the trip takes 28 m/s.",
     dock_first,
@@ -83,6 +81,6 @@ test "a ship that has turned back is told to dock too" {
     "add {engineless_crew}",
     "mission pip, liftoff, drop, burn, transfer, drop, burn, transfer, park below 4",
   ])
-  expect say(edit notebook, "debrief").lines().last_items(2)
+  expect verdict_of(edit notebook).lines()
     == ["The ship can get home, but it turned back without landing on Pip.", dock_first]
 }

@@ -8,6 +8,7 @@ import ./promises
 import ./route { Moon }
 import ./ships { five_roc_booster, parts_of }
 import ./transcript { notebook_after, say }
+import ./verdicts { verdict_in }
 
 type Piece { part: Part, stage: Int, fuel: Int, spot: Text = "ship" }
 
@@ -581,7 +582,7 @@ fn expect_same_state(edit notebook: Notebook, model: Model) {
   debriefing = say(edit notebook, "debrief")
   expect in_one_line(debriefing).contains("where {model.stage_table()} {model.mass_budget()}")
   advice = if model.is_docking_better() { "\nType 'dock' first." } else { "" }
-  expect debriefing.split_text("\n\n").last() == "{model.verdict()}{advice}"
+  expect verdict_in(debriefing) == "{model.verdict()}{advice}"
   promises.expect_figure_is_what_is_left(notebook, model.rest_of_trip())
 }
 

@@ -5,7 +5,7 @@ const mother_ship = "roc tower separator heron silo separator moth barrel separa
 
 const other_ways = "Other ways, such as parking in home orbit or not docking, weren't tried."
 
-fn plan_after(lines: [Str], moon: Str) -> List<Text> {
+fn plan_after(lines: [Text], moon: Str) -> List<Text> {
   var notebook = notebook_after(lines)
   say(edit notebook, "plan {moon}").lines().map(line => copy line)
 }

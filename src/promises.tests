@@ -3,6 +3,7 @@
 import ./notebook { Notebook }
 import ./route { Moon }
 import ./transcript { say }
+import ./verdicts { dock_first, fell_short, verdict_of }
 
 // Call this with each line of a mission, before it's typed.
 pub fn expect_promises_kept(notebook: Notebook, line: Str) {
@@ -47,9 +48,7 @@ pub fn expect_figure_is_what_is_left(notebook: Notebook, rest_of_trip: Int) {
   verdict = verdict_of(edit trial)
   var reply = copy verdict
   loop {
-    if reply.ends_with("Type 'dock' first.") {
-      expect say(edit trial, "dock").starts_with("Docked")
-    }
+    if reply.ends_with(dock_first) { expect say(edit trial, "dock").starts_with("Docked") }
 
     reply = say(edit trial, "burn")
     if reply.starts_with("Stage") {
@@ -142,11 +141,7 @@ fn expect_advice_works(notebook: Notebook, reply: Str) {
   }
 }
 
-fn is_final(verdict: Str) -> Bool { verdict.starts_with("The design fell short.") }
-
-fn verdict_of(edit notebook: Notebook) -> Text {
-  say(edit notebook, "debrief").split_text("\n\n").last() else panic("the reply is empty")
-}
+fn is_final(verdict: Str) -> Bool { verdict.starts_with(fell_short) }
 
 fn speed_missing(verdict: Str) -> Int { speed_after(verdict, "the rest of the trip takes ") else 0 }
 

@@ -9,7 +9,7 @@ pub fn say(edit notebook: Notebook, line: Str) -> Text {
 }
 
 // Each line has to be accepted.
-pub fn notebook_after(lines: [Str]) -> Notebook {
+pub fn notebook_after(lines: [Text]) -> Notebook {
   var notebook = Notebook()
   for line in lines { expect not say(edit notebook, line).starts_with("Refused") }
   notebook
