@@ -66,11 +66,12 @@ fn Model.next_maneuver(self) -> Text {
   if @maneuver == "liftoff" { "transfer" } else { "land" }
 }
 
-// Returns none if the maneuver makes no sense here.
+// The model once it has begun the leg that this maneuver flies. It's none if that makes no sense
+// here.
 fn Model.started(self, maneuver: Str) -> Model? {
   if @is_home_again() or (@to_go > 0 and maneuver != @maneuver) { return none }
   if @to_go > 0 { return self }
-  plan: (Str, Int, Int) = match (@place[..], maneuver) {
+  leg: (Str, Int, Int) = match (@place[..], maneuver) {
     ("home", "liftoff") => ("home orbit", 9_400, 981)
     ("home orbit", "land") => ("home", 100, 0)
     ("home orbit", "transfer") => ("moon orbit", @moon.outbound, 0)
@@ -80,7 +81,8 @@ fn Model.started(self, maneuver: Str) -> Model? {
     else => return none
   }
 
-  Model { ..self, place: plan.0, maneuver, cost: plan.1, to_go: plan.1, gravity: plan.2 }
+  (place, cost, gravity) = leg
+  Model { ..self, place, maneuver, cost, to_go: cost, gravity }
 }
 
 // The maneuver that's under way, in the replies' words.
@@ -454,7 +456,7 @@ fn Model.to_spare(take self) -> Int {
 fn best_flight(parts: [Part], moon: Moon) -> Flight {
   model = Model(parts, moon)
   var best = model.flight("") else panic("nothing is parked")
-  if best.stop is some(stop) and stop.missing > moon.round_trip_cost() - 9_400 - moon.outbound {
+  if best.stop is some(stop) and stop.missing > model.rest_of_trip() - 9_400 - moon.outbound {
     return best  // It never arrives, so there's nowhere to park.
   }
 
@@ -664,12 +666,20 @@ test "the forecast is what flying on leaves, whatever is stacked on a tug" {
 }
 
 // What generated ships and commands can reach is shallow, but odd.
-type Step = burn | liftoff | land | transfer | drop | dock | park_above(u8) | park_below(u8)
+type GeneratedCommand =
+  | burn
+  | liftoff
+  | land
+  | transfer
+  | drop
+  | dock
+  | park_above(u8)
+  | park_below(u8)
 
 test "any ship can be shown, flown and debriefed, and agrees with the model" (
   parts: List<Part>,
   moon: Moon,
-  steps: List<Step>,
+  commands: List<GeneratedCommand>,
 ) {
   var notebook = notebook_after(["add pod"])
   for part in parts { _ = say(edit notebook, "insert 1 {part.name}") }
@@ -678,11 +688,11 @@ test "any ship can be shown, flown and debriefed, and agrees with the model" (
 
   var model = Model(parts.first_items(199).reversed() + [:pod], moon)
   expect_same_state(edit notebook, model)
-  for step in steps {
-    _ = type_into_both(edit notebook, edit model, match step {
+  for command in commands {
+    _ = type_into_both(edit notebook, edit model, match command {
       :park_above(number) => "park above {number}"
       :park_below(number) => "park below {number}"
-      else => "{step.name}"
+      else => "{command.name}"
     })
 
     expect say(edit notebook, "show").contains(" burned = ")
