@@ -1,18 +1,11 @@
-// Flies random missions by typing into a notebook, beside a plain model of the rules. The model
-// keeps a record for each part, solves the rocket equation directly, and takes only the catalog's
-// and the moons' numbers from the program.
-import random
+// A plain model of the rules. It keeps a record for each part, solves the rocket equation directly,
+// and takes only the catalog's and the moons' numbers from the program.
 import ./catalog { Part }
-import ./notebook { Notebook }
-import ./promises
 import ./route { Moon }
-import ./ships { five_roc_booster, parts_of }
-import ./transcript { notebook_after, say }
-import ./verdicts { verdict_in }
 
-type Piece { part: Part, stage: Int, fuel: Int, spot: Text = "ship" }
+pub data Piece { part: Part, stage: Int, fuel: Int, spot: Text = "ship" }
 
-type Model {
+pub data Model {
   moon: Moon,
   pieces: List<Piece>,
   place: Text = "home",  // During a maneuver, this is where it leads.
@@ -25,7 +18,7 @@ type Model {
   places_reached: Set<Text> = Set(),
 }
 
-fn Model.new(parts: [Part], moon: Moon) -> Model {
+pub fn Model.new(parts: [Part], moon: Moon) -> Model {
   var pieces = List<Piece>()
   for index, part in parts {
     pieces.push(Piece {
@@ -38,7 +31,7 @@ fn Model.new(parts: [Part], moon: Moon) -> Model {
   Model { moon, pieces }
 }
 
-fn Model.ship(self) -> List<Piece> { @pieces.filter(piece => piece.spot == "ship") }
+pub fn Model.ship(self) -> List<Piece> { @pieces.filter(piece => piece.spot == "ship") }
 
 fn Model.lowest_stage(self) -> List<Piece> {
   ship = @ship()
@@ -49,7 +42,7 @@ fn Model.mass_where(self, is_there: fn(Str) -> Bool) -> Int {
   @pieces.filter(piece => is_there(piece.spot)).sum(piece => piece.part.dry_mass + piece.fuel)
 }
 
-fn Model.mass_budget(self) -> Text {
+pub fn Model.mass_budget(self) -> Text {
   attached = @mass_where(spot => spot == "ship").with_commas()
   parked = @mass_where(spot => spot is not "ship" | "gone").with_commas()
   dropped = @mass_where(spot => spot == "gone").with_commas()
@@ -107,7 +100,7 @@ fn Model.phrase(self, spot: Str) -> Text {
 }
 
 // How far the ship has got.
-fn Model.situation(self) -> Text {
+pub fn Model.situation(self) -> Text {
   next = @started(@next_maneuver()) else return "The crew is home. Type 'debrief'."
   if @to_go > 0 {
     return "The {@title()} has {@to_go.with_commas()} m/s to go. {@advice()}"
@@ -134,7 +127,7 @@ fn can_fire(stage: [Piece]) -> Bool {
 }
 
 // The workshop's table of stages, with single spaces between its columns.
-fn Model.workshop_table(self) -> Text {
+pub fn Model.workshop_table(self) -> Text {
   var rows = List<Text>()
   for pieces in reverse @pieces.chunks_by(piece => piece.stage) {
     stage = pieces[0].stage
@@ -158,7 +151,7 @@ fn Model.workshop_table(self) -> Text {
 }
 
 // The debriefing's table of stages, with single spaces between its columns.
-fn Model.stage_table(self) -> Text {
+pub fn Model.stage_table(self) -> Text {
   var rows = ""
   for pieces in reverse @pieces.chunks_by(piece => piece.stage) {
     Piece { stage, spot, .. } = pieces[0]
@@ -253,7 +246,7 @@ fn Model.dock(edit self) -> Text? {
   @ship_now()
 }
 
-fn Model.run(edit self, line: Str) -> Text? {
+pub fn Model.run(edit self, line: Str) -> Text? {
   lowest = @ship()[0].stage
   match line.words().list() {
     ["drop"] => @leave("gone", stage => stage == lowest)
@@ -266,7 +259,7 @@ fn Model.run(edit self, line: Str) -> Text? {
 }
 
 // Carries out a line, unless the rules refuse it.
-fn Model.accepts(edit self, line: Str) -> Bool {
+pub fn Model.accepts(edit self, line: Str) -> Bool {
   var next = copy self
   if next.run(line) is none { return false }
   self = next
@@ -310,7 +303,7 @@ fn Model.why_nothing_fires(self, ending: Str) -> Text {
   }
 }
 
-fn Model.rest_of_trip(self) -> Int {
+pub fn Model.rest_of_trip(self) -> Int {
   var total = 0, ahead = copy self
   while ahead.started(ahead.next_maneuver()) is some(next) {
     total += next.to_go
@@ -338,7 +331,7 @@ fn Model.endings(take self, may_dock_here: Bool = true) -> List<Stop?> {
   [none] + after_docking
 }
 
-fn Model.is_docking_better(self) -> Bool {
+pub fn Model.is_docking_better(self) -> Bool {
   var docked = copy self
   docked.accepts("dock")
     and least_missing(docked.endings()) < least_missing(@endings(may_dock_here: false))
@@ -373,7 +366,7 @@ fn Model.is_stranded(self) -> Bool {
 }
 
 // The debriefing's last paragraph, but for any advice to dock.
-fn Model.verdict(self) -> Text {
+pub fn Model.verdict(self) -> Text {
   moon = @moon.title
   if @is_home_again() {
     if @places_reached.has("moon") { return "It worked! The ship landed on {moon} and came home." }
@@ -510,7 +503,7 @@ fn Model.best_edit(self, missing: Int) -> Text {
   helpful.sorted().first()?.1 else "Adding or removing one tank or engine wouldn't help."
 }
 
-fn expected_plan(parts: [Part], moon: Moon) -> Text {
+pub fn expected_plan(parts: [Part], moon: Moon) -> Text {
   model = Model(parts, moon)
   plain = model.flight("") else panic("nothing is parked")
   best = best_flight(parts, moon)
@@ -530,285 +523,4 @@ fn expected_plan(parts: [Part], moon: Moon) -> Text {
   }
 
   plan
-}
-
-// ## Missions
-
-// A ship that can reach a moon, with a few parts thrown in anywhere.
-fn random_ship(edit rng: random.Rng) -> List<Part> {
-  var parts: List<Part> = [:roc, :roc, :tower, :tower, :tower, :separator]
-  parts.extend([:heron, :heron, :heron, :silo, :silo, :silo, :separator])
-  parts.extend([:heron, :barrel, :barrel, :pod, :separator, :wren, :drum, :separator])
-  parts.extend([:wren, :flask, :pod])
-  for _ in 0..rng.below(5) {
-    parts.insert(rng.below(parts.size + 1), Part.all[rng.below(Part.all.size)])
-  }
-
-  parts
-}
-
-// A stage with fuel is seldom dropped, or few missions would get anywhere.
-fn random_line(edit rng: random.Rng, model: Model) -> Text {
-  ship = model.ship()
-  is_dry = ship.all(piece => piece.stage != ship[0].stage or piece.fuel == 0)
-  match rng.below(40) {
-    0 => "drop"
-    1 => "add drum"
-    2..=4 => "park above {rng.below(8)}"
-    5..=7 => "park below {rng.below(8)}"
-    8..=19 => "dock"
-    else => if is_dry { "drop" } else { ["liftoff", "transfer", "land", "burn"][rng.below(4)] }
-  }
-}
-
-// Types a line into both, and compares what they say. Returns whether it was accepted.
-fn type_into_both(edit notebook: Notebook, edit model: Model, line: Str) -> Bool {
-  promises.expect_promises_kept(notebook, line)
-  var next = copy model
-  before = copy notebook
-  reply = say(edit notebook, line)
-  expected = next.run(line) else {
-    expect reply.starts_with("Refused") and notebook == before
-    return false
-  }
-
-  expect reply.contains(expected)
-  model = next
-  if reply.starts_with("Stage") { expect reply.lines().last() == model.situation() }
-  expect_same_state(edit notebook, model)
-  true
-}
-
-fn expect_same_state(edit notebook: Notebook, model: Model) {
-  expect say(edit notebook, "show").ends_with("{model.mass_budget()}\n{model.situation()}")
-  debriefing = say(edit notebook, "debrief")
-  expect in_one_line(debriefing).contains("where {model.stage_table()} {model.mass_budget()}")
-  advice = if model.is_docking_better() { "\nType 'dock' first." } else { "" }
-  expect verdict_in(debriefing) == "{model.verdict()}{advice}"
-  promises.expect_figure_is_what_is_left(notebook, model.rest_of_trip())
-}
-
-fn in_one_line(reply: Str) -> Text { reply.words().list().join(" ") }
-
-fn on_the_pad(parts: [Part], moon: Moon) -> (Notebook, Model) {
-  var notebook = notebook_after(["add {parts.map(part => part.name).join(" ")}"])
-  model = Model(parts, moon)
-  expect in_one_line(say(edit notebook, "show")).contains("speed change {model.workshop_table()}")
-  expect say(edit notebook, "mission {moon.name}").starts_with("Mission to")
-  expect_same_state(edit notebook, model)
-  (notebook, model)
-}
-
-test "random missions agree with the model, and a refusal changes nothing" {
-  set_time_limit(120s)
-  var rng = random.new(1), finished = Set<(Text, Text, Bool)>(), dockings = 0
-  for _ in 0..300 {
-    (parts, moon) = (random_ship(edit rng), Moon.all[rng.below(Moon.all.size)])
-    var (notebook, model) = on_the_pad(parts, moon)
-    for _ in 0..80 {
-      line = random_line(edit rng, model)
-      burned = model.burned
-      if not type_into_both(edit notebook, edit model, line) { continue }
-      if line == "dock" { dockings += 1 }
-      if model.burned > burned and model.to_go == 0 {
-        finished.add((model.maneuver, model.place, line == "burn"))
-      }
-    }
-  }
-
-  // The missions finished all six legs, both by name and by `burn`, or the test would say little.
-  expect finished.size == 12
-  expect dockings > 100
-}
-
-// Random missions seldom leave a stage in each orbit, and then run low on the way back.
-test "the forecast agrees with the model, whatever is waiting in each orbit" {
-  set_time_limit(120s)
-  small_stages: List<List<Part>> = [
-    [:wren, :flask, :pod],
-    [:wren, :flask, :flask, :pod],
-    [:wren, :flask, :flask, :flask, :pod, :pod, :pod],
-    [:wren, :flask, :capsule],
-    [:wren, :flask, :habitat],
-    [:habitat, :habitat],
-  ]
-  var parts = parts_of("{five_roc_booster} moth barrel barrel barrel")
-  for _ in 0..3 {
-    parts += [Part.separator] + small_stages[each(0..small_stages.size)]
-  }
-
-  var (notebook, model) = on_the_pad(parts, :pip)
-  to_pip = ["burn", "drop", "burn", "drop", "park above 5", "burn", "drop", "park above 4"]
-  for line in to_pip { expect type_into_both(edit notebook, edit model, line) }
-  for line in ["burn", "burn", "burn", "dock", "drop", "burn"] {
-    _ = type_into_both(edit notebook, edit model, line)
-  }
-}
-
-// Random missions seldom stop partway down, with a stage that's too weak behind them.
-test "the forecast is what flying on leaves, whatever is stacked on a tug" {
-  set_time_limit(120s)
-  upper_stages: List<List<Part>> = [
-    [:moth, :flask],
-    [:wren, :drum],
-    [:finch, :flask],
-    [:finch, :drum],
-    [:finch],
-    [:flask],
-  ]
-  var parts = parts_of("{five_roc_booster} moth barrel barrel")
-  for _ in 0..3 {
-    parts += [Part.separator] + upper_stages[each(0..upper_stages.size)]
-  }
-
-  var (notebook, model) = on_the_pad(parts + [each(Part.pod, Part.capsule)], each(Moon.all))
-  promises.expect_figure_is_what_is_left(notebook, model.moon.round_trip_cost())
-}
-
-// What generated ships and commands can reach is shallow, but odd.
-type GeneratedCommand =
-  | burn
-  | liftoff
-  | land
-  | transfer
-  | drop
-  | dock
-  | park_above(u8)
-  | park_below(u8)
-
-test "any ship can be shown, flown and debriefed, and agrees with the model" (
-  parts: List<Part>,
-  moon: Moon,
-  commands: List<GeneratedCommand>,
-) {
-  var notebook = notebook_after(["add pod"])
-  for part in parts { _ = say(edit notebook, "insert 1 {part.name}") }
-  expect say(edit notebook, "show").contains("To build it again")
-  expect say(edit notebook, "mission {moon.name}").starts_with("Mission to")
-
-  var model = Model(parts.first_items(199).reversed() + [:pod], moon)
-  expect_same_state(edit notebook, model)
-  for command in commands {
-    _ = type_into_both(edit notebook, edit model, match command {
-      :park_above(number) => "park above {number}"
-      :park_below(number) => "park below {number}"
-      else => "{command.name}"
-    })
-
-    expect say(edit notebook, "show").contains(" burned = ")
-    expect say(edit notebook, "debrief").starts_with("Debriefing")
-  }
-}
-
-// ## Lists
-
-// Most steps that the rules refuse are left out, or few lists would be accepted. Returns the steps,
-// and where they lead if the rules refuse none.
-fn random_list(edit rng: random.Rng, model: Model) -> (List<Text>, Model?) {
-  size = 2 + rng.below(5)
-  var steps = List<Text>(), end = copy model, is_refused = false
-  while steps.size < size {
-    line = random_line(edit rng, end)
-    if line.starts_with("add") { continue }
-    if not end.accepts(line) {
-      if rng.below(20) > 0 { continue }
-      is_refused = true
-    }
-
-    steps.push(line)
-  }
-
-  (steps, if is_refused { none } else { end })
-}
-
-test "random lists agree with the model, and with their steps typed one to a line" {
-  set_time_limit(120s)
-  var rng = random.new(1), accepted = List<Text>(), refused_partway = 0
-  for _ in 0..100 {
-    (parts, moon) = (random_ship(edit rng), Moon.all[rng.below(Moon.all.size)])
-    var (notebook, model) = on_the_pad(parts, moon)
-    for _ in 0..8 {
-      (steps, end) = random_list(edit rng, model)
-      expect promises.type_as_list(edit notebook, steps) == (end is not none)
-      if end is some(next) {
-        model = next
-        accepted += steps
-      } else {
-        var trial = copy model
-        if trial.accepts(steps[0]) { refused_partway += 1 }
-      }
-
-      expect_same_state(edit notebook, model)
-    }
-  }
-
-  // Every kind of step came up, and many were taken back, or the test would say little.
-  for kind in ["liftoff", "transfer", "land", "burn", "drop", "dock", "park above", "park below"] {
-    expect accepted.any(step => step.starts_with(kind))
-  }
-
-  expect refused_partway > 100
-}
-
-// ## Plans
-
-// Returns the plan.
-fn expect_same_plan(parts: [Part], moon: Moon) -> Text {
-  var notebook = notebook_after(["add {parts.map(part => part.name).join(" ")}"])
-  plan = say(edit notebook, "plan {moon.name}")
-  expect plan == expected_plan(parts, moon)
-  promises.expect_plan_is_kept(notebook, moon)
-  plan
-}
-
-// Two stages that can get to a moon, under a few that may be tugs, landers, cabins or dead weight.
-fn random_expedition(edit rng: random.Rng) -> List<Part> {
-  engines: List<List<Part>> = [[], [:wren], [:wren], [:finch], [:moth], [:moth, :wren]]
-  tanks: List<List<Part>> = [[], [:flask], [:flask], [:drum], [:drum], [:barrel]]
-  cabins: List<List<Part>> = [[], [], [:pod], [:capsule]]
-  var parts: List<Part> = [:roc, :roc, :tower, :tower, :tower, :separator]
-  parts.extend([:heron, :heron, [Part.tower, :silo][rng.below(2)]])
-  for _ in 0..=rng.below(4) {
-    parts.push(:separator)
-    for choices in [engines, tanks, cabins] { parts.extend(choices[rng.below(choices.size)]) }
-  }
-
-  parts.insert(9 + rng.below(parts.size - 8), :pod)
-  parts
-}
-
-test "plans for random expeditions agree with the model, and come true" {
-  set_time_limit(120s)
-  var rng = random.new(1), plans = ""
-  for _ in 0..200 {
-    plans += expect_same_plan(random_expedition(edit rng), Moon.all[rng.below(Moon.all.size)])
-  }
-
-  // Every kind of line came up, or the test would say little.
-  for words in [
-    "Parking nothing: home",
-    "With 'park above",
-    "With 'park below",
-    "too weak for the landing",
-    "The engines have no fuel",
-    "has fuel but no engine",
-    "is above the cabin",
-    "Other ways",
-    "drop, drop",
-    "After 'insert",
-    "After 'remove",
-  ] {
-    expect plans.contains(words)
-  }
-}
-
-type FewParts = List<Part> where it.size <= 16
-
-test "any ship's plan agrees with the model, and comes true" (
-  below: FewParts,
-  above: FewParts,
-  moon: Moon,
-) {
-  set_time_limit(120s)
-  _ = expect_same_plan(below + [:pod] + above, moon)
 }
