@@ -1,7 +1,7 @@
 // Draws the random ships, and the lines that are typed to them.
 import random
 import ./catalog { Part }
-import ./model { Model }
+import ./model/mission { Model }
 
 // A ship that can reach a moon, with a few parts thrown in anywhere.
 pub fn random_ship(edit rng: random.Rng) -> List<Part> {

@@ -2,7 +2,7 @@
 import random
 import ./catalog { Part }
 import ./draws { random_line, random_ship }
-import ./model { Model }
+import ./model/mission { Model }
 import ./promises
 import ./route { Moon }
 import ./ships { five_roc_booster, parts_of }

@@ -2,7 +2,7 @@
 import random
 import ./catalog { Part }
 import ./draws { random_expedition }
-import ./model { expected_plan }
+import ./model/plan { expected_plan }
 import ./promises
 import ./route { Moon }
 import ./transcript { notebook_after, say }

@@ -1,6 +1,8 @@
 // Types into a notebook and into the model, and expects them to agree.
 import ./catalog { Part }
-import ./model { Model }
+import ./model/forecast { is_docking_better, rest_of_trip }
+import ./model/mission { Model }
+import ./model/replies { mass_budget, situation, stage_table, verdict, workshop_table }
 import ./notebook { Notebook }
 import ./promises
 import ./route { Moon }
@@ -20,18 +22,18 @@ pub fn type_into_both(edit notebook: Notebook, edit model: Model, line: Str) -> 
 
   expect reply.contains(expected)
   model = next
-  if reply.starts_with("Stage") { expect reply.lines().last() == model.situation() }
+  if reply.starts_with("Stage") { expect reply.lines().last() == situation(model) }
   expect_same_state(edit notebook, model)
   true
 }
 
 pub fn expect_same_state(edit notebook: Notebook, model: Model) {
-  expect say(edit notebook, "show").ends_with("{model.mass_budget()}\n{model.situation()}")
+  expect say(edit notebook, "show").ends_with("{mass_budget(model)}\n{situation(model)}")
   debriefing = say(edit notebook, "debrief")
-  expect in_one_line(debriefing).contains("where {model.stage_table()} {model.mass_budget()}")
-  advice = if model.is_docking_better() { "\nType 'dock' first." } else { "" }
-  expect verdict_in(debriefing) == "{model.verdict()}{advice}"
-  promises.expect_figure_is_what_is_left(notebook, model.rest_of_trip())
+  expect in_one_line(debriefing).contains("where {stage_table(model)} {mass_budget(model)}")
+  advice = if is_docking_better(model) { "\nType 'dock' first." } else { "" }
+  expect verdict_in(debriefing) == "{verdict(model)}{advice}"
+  promises.expect_figure_is_what_is_left(notebook, rest_of_trip(model))
 }
 
 fn in_one_line(reply: Str) -> Text { reply.words().list().join(" ") }
@@ -39,7 +41,7 @@ fn in_one_line(reply: Str) -> Text { reply.words().list().join(" ") }
 pub fn on_the_pad(parts: [Part], moon: Moon) -> (Notebook, Model) {
   var notebook = notebook_after(["add {parts.map(part => part.name).join(" ")}"])
   model = Model(parts, moon)
-  expect in_one_line(say(edit notebook, "show")).contains("speed change {model.workshop_table()}")
+  expect in_one_line(say(edit notebook, "show")).contains("speed change {workshop_table(model)}")
   expect say(edit notebook, "mission {moon.name}").starts_with("Mission to")
   expect_same_state(edit notebook, model)
   (notebook, model)
