@@ -25,15 +25,11 @@ fn main() {
 
   stop_in_the_middle_of_a_long_line(server, port)
   stop_with_ctrl_c(start_server(program, port, []), port)
-  stop_with_plans_waiting(start_server(program, port, []), port)
   for backlog in backlogs {
     stop_with_backlog(start_server(program, port, []), port, backlog)
   }
 
-  few_files = exec.ResourceLimit { resource: :files, soft: 128, hard: 128 }
-  small_server = start_server(program, port, [few_files])
-  fill_the_server(port, room: 80)
-  stop_server(small_server)
+  fill_the_server(program, port)
 }
 
 fn start_server(program: Str, port: net.Port, limits: List<exec.ResourceLimit>) -> exec.Child {
@@ -81,20 +77,20 @@ fn stop_in_the_middle_of_a_long_line(server: exec.Child, port: net.Port) {
   check_whole_reply(read_to_end(client), farewell("heron barrel pod"))
 }
 
-fn stop_with_plans_waiting(server: exec.Child, port: net.Port) {
-  client = client_with_slowest_ship(port)
-  plan = ask(client, "plan luma")
-  client.add("plan luma\n".repeat(600).bytes)
-  (heard, _) = tasks.all(() => read_to_end(client), () => stop_server(server))
-  check_whole_reply(heard, "{plan.repeat(heard.count(prompt))}{farewell(slowest_ship())}")
-}
-
 // Each caller sends rounds of `command`, an edit, `command` and the edit's undoing, in one write.
-data Backlog { command: Text, rounds: Int, callers: Int = 1, reads_slowly: Bool = false }
+// The server is told to stop after `head_start`.
+data Backlog {
+  command: Text,
+  rounds: Int,
+  callers: Int = 1,
+  reads_slowly: Bool = false,
+  head_start: Duration = 200ms,
+}
 
 // In each of these, something takes longer than a shutdown has, or is more than a socket holds.
 const backlogs: List<Backlog> = [
   Backlog { command: "plan luma", rounds: 300 },
+  Backlog { command: "plan luma", rounds: 300, head_start: 1ms },
   Backlog { command: "plan luma", rounds: 300_000 },
   Backlog { command: "plan luma", rounds: 300, callers: 500 },
   Backlog { command: "help", rounds: 1_000_000 },
@@ -114,7 +110,7 @@ fn stop_with_backlog(server: exec.Child, port: net.Port, backlog: Backlog) {
     }),
     () => tasks.map(clients, client => client.add(lines.bytes)),
     () => {
-      _ = tasks.sleep(200ms)
+      _ = tasks.sleep(backlog.head_start)
       stop_server(server)
     },
   )
@@ -137,12 +133,19 @@ fn farewell(ship: Str) -> Text {
   "\nTo build your ship again: add {ship}\nThe server is shutting down.\n"
 }
 
-fn fill_the_server(port: net.Port, room: Int) {
+// The server sets no limit on callers, so its listener works one out from the limit on open files.
+// It gives callers five eighths of those, as measured from 64 files to 512. A toolchain that shares
+// them out differently would need another figure here.
+const max_files = 128
+const room = max_files * 5 / 8
+
+fn fill_the_server(program: Str, port: net.Port) {
+  few_files = exec.ResourceLimit { resource: :files, soft: max_files, hard: max_files }
+  server = start_server(program, port, [few_files])
   var clients = List<net.Conn>()
   for _ in 0..room {
     client = greeted_client(port)
-    client.add("add pod\n".bytes)
-    check_reply(read_to_prompt(client), "1 part in 1 stage")
+    check_reply(ask(client, "add pod"), "1 part in 1 stage")
     clients.push(client)
   }
 
@@ -151,17 +154,21 @@ fn fill_the_server(port: net.Port, room: Int) {
 
   // Each of the others still has her ship, and makes room for a newcomer when she quits.
   for client in clients {
-    client.add("quit\n".bytes)
-    check_whole_reply(read_to_end(client), "To build your ship again: add pod\nGoodbye.\n")
+    check_whole_reply(
+      ask_and_read_to_end(client, "quit"),
+      "To build your ship again: add pod\nGoodbye.\n",
+    )
     Net.close(client)
     _ = greeted_client(port)
   }
+
+  stop_server(server)
 }
 
 fn fly_to_pip_and_back(port: net.Port) {
-  ship = "add condor silo silo silo separator heron barrel barrel barrel separator wren drum pod"
+  ship = "condor silo silo silo separator heron barrel barrel barrel separator wren drum pod"
   flight = "liftoff\ndrop\nburn\ntransfer\ndrop\nburn\nland\nliftoff\ntransfer\nland"
-  check_reply(converse(port, "{ship}\nmission pip\n{flight}\ndebrief"), "It worked!")
+  check_reply(converse(port, "add {ship}\nmission pip\n{flight}\ndebrief"), "It worked!")
 }
 
 // Her commands wait while she isn't reading, and none is lost.
@@ -201,17 +208,16 @@ fn timed_plan(port: net.Port, ship: Str, moon: Str) -> Text {
 }
 
 // It has all 200 parts, and 61 stages that have fuel.
-fn add_the_largest_ship() -> Text {
+fn largest_ship() -> Text {
   booster = "{"roc ".repeat(6)}{"tower ".repeat(11)}separator "
-  "add {booster}{"heron barrel separator ".repeat(60)}wren pod"
+  "{booster}{"heron barrel separator ".repeat(60)}wren pod"
 }
 
 // It burns each stage that has fuel.
 fn fly_the_largest_ship(port: net.Port) {
-  ship = add_the_largest_ship()
   flight = "burn\nburn\ndrop\n".repeat(61)
-  reply =
-    converse(port, "{ship}\nadd pod\nshow\nplan gorm\nmission gorm\ndebrief\n{flight}show\ndebrief")
+  in_workshop = "add {largest_ship()}\nadd pod\nshow\nplan gorm"
+  reply = converse(port, "{in_workshop}\nmission gorm\ndebrief\n{flight}show\ndebrief")
   check_reply(reply, "200 parts in 62 stages")
   check_reply(reply, "Refused: a ship can have 200 parts at most.")
   check_reply(reply, "To fly it: mission gorm, liftoff")
@@ -221,10 +227,10 @@ fn fly_the_largest_ship(port: net.Port) {
 
 // A plan has a `drop` for each of these stages, and still has to fit in a line.
 fn paste_a_plan_with_the_most_stages(port: net.Port) {
-  ship = "add condor silo silo{" separator".repeat(194)} heron barrel pod"
-  plan = converse(port, "{ship}\nplan pip")
+  ship = "condor silo silo{" separator".repeat(194)} heron barrel pod"
+  plan = converse(port, "add {ship}\nplan pip")
   commands = plan.lines().filter_map(line => line.strip_prefix("To fly it: "))[0]
-  reply = converse(port, "{ship}\n{commands}")
+  reply = converse(port, "add {ship}\n{commands}")
   check_reply(reply, "200 parts in 195 stages")
   check_reply(reply, "drop: Dropped stage 194.")
   check_reply(reply, "burn: Stage 195 burned")
@@ -234,7 +240,7 @@ fn paste_a_plan_with_the_most_stages(port: net.Port) {
 fn type_the_longest_lists(port: net.Port) {
   steps = "mission pip{",park below 2,dock".repeat(226)}"
   lists = ["{steps},land".pad_end(4_096), "{steps},liftoff".pad_end(4_096)]
-  reply = converse(port, "{add_the_largest_ship()}\n{lists.join("\n")}")
+  reply = converse(port, "add {largest_ship()}\n{lists.join("\n")}")
   check_reply(
     reply,
     "That was step 454 of 454, so none of the steps was made.\nworkshop> mission pip: Mission to Pip.",
@@ -246,19 +252,17 @@ fn type_the_longest_lists(port: net.Port) {
 fn park_in_every_place(port: net.Port) {
   booster = "{"roc ".repeat(5)}{"tower ".repeat(9)}separator{" heron".repeat(4)} tower tower"
   lander = "moth moth{" barrel".repeat(4)}{" separator".repeat(166)} pod"
-  ship = "add {booster} separator {lander}{" separator".repeat(5)}"
+  ship = "{booster} separator {lander}{" separator".repeat(5)}"
   outbound = "park above 172, liftoff, drop, burn, drop, park above 171, transfer, park above 170"
   hops = "land, park above 169{", liftoff, land".repeat(4)}"
-  reply = converse(port, "{ship}\nmission pip, {outbound}, {hops}, park below 169\ndebrief")
+  reply = converse(port, "add {ship}\nmission pip, {outbound}, {hops}, park below 169\ndebrief")
   check_reply(reply, "200 parts in 173 stages")
   check_reply(reply, "Type 'dock' first.\nmission> ")
 }
 
 // Sends the lines and hangs up, and returns all that the server said.
 fn converse(port: net.Port, lines: Str) -> Text {
-  client = net.connect("127.0.0.1", port)
-  client.add("{lines}\nquit\n".bytes)
-  read_to_end(client)
+  ask_and_read_to_end(net.connect("127.0.0.1", port), "{lines}\nquit")
 }
 
 fn greeted_client(port: net.Port) -> net.Conn {
@@ -270,6 +274,11 @@ fn greeted_client(port: net.Port) -> net.Conn {
 fn ask(client: net.Conn, line: Str) -> Text {
   client.add("{line}\n".bytes)
   read_to_prompt(client)
+}
+
+fn ask_and_read_to_end(client: net.Conn, lines: Str) -> Text {
+  client.add("{lines}\n".bytes)
+  read_to_end(client)
 }
 
 fn read_to_prompt(client: net.Conn) -> Text {
