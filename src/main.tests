@@ -177,7 +177,7 @@ test "whatever a designer is in the middle of typing, she's given her ship befor
   })
 }
 
-// It's main's server with room for two. test/run.stet fills the real one.
+// It's main's server with room for two. test/connections.stet fills the real one.
 fn small_server() -> u8 {
   options = listener.Options { ..talk.options, max_connections: 2 }
   has_listened = listener.serve(
