@@ -4,19 +4,16 @@ import serving
 import tasks
 import server/listener
 import ./notebook { Notebook }
+import ./pacing { Pacer }
 import ./protocol
 import ./reference
 import ./refusal { Refusal }
 
 const max_line_size = 4_096
 
-// Replies are sent in batches of about this many bytes. The next batch waits while the caller has
-// more than `max_backlog` bytes still to receive.
-const batch_size = 16 << 10
-const max_backlog = 64 << 10
-
 pub const options: listener.Options = listener.Options {
-  idle_timeout: 1h,  // A person is typing, and may stop to think.
+  idle_timeout: 1h,   // A person is typing, and may stop to think.
+  write_timeout: 1m,  // This is what cuts off a caller who has stopped reading. See pacing.stet.
   shutdown_timeout: 4s,
   files_per_connection: 0,
   memory_per_connection: 64 << 10,
@@ -39,16 +36,9 @@ pub fn handle_connection(edit connection: listener.Connection) {
 // A line that isn't a command leaves the connection open. A typo mustn't cost the designer her
 // ship, and a caller that speaks some other protocol can reach nothing but its own notebook.
 fn converse(edit connection: listener.Connection, edit notebook: Notebook) {
-  var reply: Text = "{reference.greeting}\n", batched = 0
+  var reply: Text = "{reference.greeting}\n", pacer = Pacer()
   loop {
-    output = "{reply}{notebook.prompt()}"
-    connection.send(output)
-    batched += output.size
-    if batched >= batch_size {
-      let_caller_catch_up(edit connection)
-      batched = 0
-    }
-
+    pacer.send(edit connection, "{reply}{notebook.prompt()}")
     connection.mark_idle()  // A shutdown doesn't wait for a connection that is between requests.
     reply = {
       match protocol.parse(read_line(edit connection)) {
@@ -59,20 +49,6 @@ fn converse(edit connection: listener.Connection, edit notebook: Notebook) {
     } catch Refusal(refusal) {
       "Refused: {refusal.explanation()}\n"
     }
-  }
-}
-
-// A write that's waiting for a slow reader could outlast a shutdown, which would then reset the
-// connection. So this waits instead, while the system still has room for a farewell.
-fn let_caller_catch_up(edit connection: listener.Connection) {
-  connection.flush()
-  socket = connection.socket
-  deadline = Clock.monotonic() + options.write_timeout
-  var pause = 1ms
-  while Net.unacked_bytes(socket) > max_backlog and Clock.monotonic() < deadline {
-    if serving.is_shutting_down() or Net.peek(socket) is :broken { return }
-    if tasks.sleep(pause) is not :woke { return }
-    pause = min(pause * 2, 250ms)
   }
 }
 
