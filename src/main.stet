@@ -6,6 +6,7 @@ import cli
 import net
 import tasks
 import server/listener
+import ./farewell
 import ./talk
 
 data Options is cli.Cli {
@@ -21,7 +22,7 @@ fn main() {
     talk.options,
     port => Console.line("listening on {address.line_with_port(port)}"),
     connection => talk.handle_connection(edit connection),
-    talk.send_goodbye,
+    farewell.send_goodbye,
   )
   if not has_listened { tasks.quit(1) }
 }

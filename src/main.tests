@@ -186,7 +186,7 @@ fn small_server() -> u8 {
     options,
     _ => {},
     connection => talk.handle_connection(edit connection),
-    talk.send_goodbye,
+    farewell.send_goodbye,
   )
   if has_listened { 0 } else { 1 }
 }

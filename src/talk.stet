@@ -1,8 +1,11 @@
 // Handles one connection, which has a notebook of its own.
-import net
-import serving
+//
+// A shutdown has to reach the farewell within `shutdown_timeout`, whatever the caller is doing. So
+// a connection waits only where a shutdown can interrupt it, for a line or in pacing.stet's pause,
+// and it begins no more commands once the server is stopping.
 import tasks
 import server/listener
+import ./farewell
 import ./notebook { Notebook }
 import ./pacing { Pacer }
 import ./protocol
@@ -23,12 +26,7 @@ pub const options: listener.Options = listener.Options {
 pub fn handle_connection(edit connection: listener.Connection) {
   var notebook = Notebook()
   converse(edit connection, edit notebook) catch reason {
-    if reason is :idle | :draining {
-      connection.send("\n{notebook.keepsake()}")
-      connection.flush()
-      connection.mark_idle()  // Failing in the middle of a reply would reset the connection.
-    }
-
+    if reason is :idle | :draining { farewell.give_ship_back(edit connection, notebook) }
     fail reason
   }
 }
@@ -58,34 +56,17 @@ fn read_line(edit connection: listener.Connection) -> List<u8> {
     fail Refusal.line_too_long(max_line_size)
   }
 
-  give_up_if_stopping()
+  farewell.give_up_if_stopping()
   line
-}
-
-// In a shutdown the listener still hands over all that has arrived, which may take longer to
-// answer than the shutdown lasts.
-fn give_up_if_stopping() {
-  // listener.is_draining would only say so after dozens of busy callers had had another turn.
-  if serving.is_shutting_down() { fail listener.EndReason.draining }
 }
 
 // Nothing can be sent once Connection.skip_line has been interrupted, not even a farewell. So this
 // drops the line a piece at a time, and only ever waits as it would for a short one.
 fn skip_long_line(edit connection: listener.Connection) {
   loop {
-    give_up_if_stopping()
+    farewell.give_up_if_stopping()
     connection.skip(max_line_size)
     _ = connection.read_line(max_line_size) catch :too_long { continue }
     return
-  }
-}
-
-// The listener calls this whenever a connection ends, unless handle_connection returned normally.
-pub fn send_goodbye(socket: net.Conn, reason: listener.EndReason) {
-  match reason {
-    :full => _ = Net.write(socket, "The server is full. Try again later.\n")
-    :draining => _ = Net.write(socket, "The server is shutting down.\n")
-    :idle => _ = Net.write(socket, "Nothing was typed for an hour, so the server is hanging up.\n")
-    :too_long | :stopped(_) | :closed | :aborted => {}
   }
 }
