@@ -66,5 +66,5 @@ pub fn Design.remove(edit self, slot: Int) {
 // Returns the command that builds this ship in an empty workshop, or none if it has no parts.
 pub fn Design.recipe(self) -> Text? {
   if @parts.is_empty() { return none }
-  Change.add(@parts).line()
+  "add {names(@parts)}"
 }
