@@ -1,6 +1,7 @@
 // The cause that a debriefing or a plan gives for a shortfall.
+import ./notebook { Notebook }
 import ./transcript { notebook_after, say }
-import ./verdicts { verdict_after, verdict_of }
+import ./verdicts { verdict_of }
 
 // For a ship that doesn't reach home orbit. Its plan has to give the cause, and so does the
 // debriefing on the pad.
@@ -9,7 +10,13 @@ fn expect_cause(ship: Str, cause: Str) {
   plan = say(edit notebook, "plan pip")
   expect plan.lines()[1] == cause and not plan.contains("Other ways")
   _ = say(edit notebook, "mission pip")
-  expect verdict_of(edit notebook).lines()[1] == cause
+  expect_verdict_gives(edit notebook, cause)
+}
+
+// The cause comes between the heading and the rest of the trip, and no advice follows.
+fn expect_verdict_gives(edit notebook: Notebook, cause: Str) {
+  verdict = verdict_of(edit notebook)
+  expect verdict.lines().size == 3 and verdict.lines()[1] == cause
 }
 
 test "a ship with no engine is told so" {
@@ -45,9 +52,8 @@ test "of several stages that have fuel, the lowest is named" {
 }
 
 test "an engine that's dropped or parked is still the design's, but its fuel isn't the ship's" {
-  expect verdict_after([
-    "add wren drum separator pod",
-    "mission pip",
-    each("drop", "park below 2"),
-  ])[1] == "The engines have no fuel for the last 9,400 m/s of the liftoff from home."
+  var notebook = notebook_after(["add wren drum separator pod", "mission pip"])
+  _ = say(edit notebook, each("drop", "park below 2"))
+  cause = "The engines have no fuel for the last 9,400 m/s of the liftoff from home."
+  expect_verdict_gives(edit notebook, cause)
 }
